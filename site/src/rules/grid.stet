@@ -1,0 +1,71 @@
+// Places in the world, and the square cells that it's divided into.
+//
+// The rules measure in whole grains, so that they're exact. A grain is a tenth of a pixel of the
+// picture, and y points down.
+import vectors { Vec2 }
+
+pub const grains_per_pixel = 10
+pub const cell_size = 80
+pub const columns = 120
+pub const rows = 100
+pub const cell_count = columns * rows
+pub const width = columns * cell_size
+pub const height = rows * cell_size
+
+// Cells are numbered a row at a time, from the top left.
+pub type CellId = Int where 0 <= it < cell_count
+
+pub type X = Int where 0 <= it < width
+pub type Y = Int where 0 <= it < height
+pub data Point { x: X, y: Y }
+
+// A position or a direction in the picture's pixels.
+pub type Vector = Vec2<F64>
+
+pub fn vector(x: F64, y: F64) -> Vector { Vec2 { x, y } }
+
+// The point of the world that's nearest to a position in the picture.
+pub fn Point.near(position: Vector) -> Point {
+  grains = position * F64(grains_per_pixel)
+  Point {
+    x: grains.x.round().to_int_clamped(0, width - 1),
+    y: grains.y.round().to_int_clamped(0, height - 1),
+  }
+}
+
+pub fn Point.pixels(self) -> Vector { vector(F64(@x), F64(@y)) / F64(grains_per_pixel) }
+
+pub fn Point.cell(self) -> CellId { @y / cell_size * columns + @x / cell_size }
+
+pub fn Point.distance_squared(self, other: Point) -> Int {
+  (@x - other.x) * (@x - other.x) + (@y - other.y) * (@y - other.y)
+}
+
+pub fn Point.is_within(self, distance: Int, other: Point) -> Bool {
+  @distance_squared(other) <= distance * distance
+}
+
+pub fn center(id: CellId) -> Point {
+  Point { x: id % columns * cell_size + cell_size / 2, y: id / columns * cell_size + cell_size / 2 }
+}
+
+// The cells whose centers are in a circle.
+pub fn cells_within(radius: Int, middle: Point) -> List<CellId> {
+  var found = List<CellId>()
+  for row in max(middle.y - radius, 0) / cell_size
+      ..=min(middle.y + radius, height - 1) / cell_size {
+    for column in max(middle.x - radius, 0) / cell_size
+        ..=min(middle.x + radius, width - 1) / cell_size {
+      id = row * columns + column
+      if center(id).is_within(radius, middle) { found.push(id) }
+    }
+  }
+
+  found
+}
+
+// The cell that's so many columns across and rows down from another, if the world has one there.
+pub fn neighbor(id: CellId, across: Int, down: Int) -> CellId? {
+  if not (0 <= id % columns + across < columns) { return none }
+  CellId.of(id + down * columns + across)
+}
