@@ -1,0 +1,58 @@
+// How meltwater runs, and when it's ready to refreeze.
+import ./glacier { Cell, Glacier, capacity, rime_units }
+import ./grid { CellId, cell_count, neighbor }
+
+// Moves all the water on by one tick. Lower cells go first, to make room for those above.
+pub fn flow(edit glacier: Glacier, tick: Size) {
+  claim glacier.units() == old glacier.units()
+  claim glacier.is_as_open_as(old glacier)
+
+  // Water tries each side on alternate ticks, so that it favors neither.
+  side = if tick % 2 == 0 { 1 } else { -1 }
+  for id in reverse 0..cell_count {
+    if glacier.cells[id].water > 0 { run_off(edit glacier, id, side) }
+  }
+}
+
+fn run_off(edit glacier: Glacier, id: CellId, side: Int) {
+  claim glacier.units() == old glacier.units()
+  claim glacier.is_as_open_as(old glacier)
+
+  if neighbor(id, 0, 1) is some(below) { glacier.pour(id, below, capacity) }
+
+  // Water can't squeeze between two solid cells that meet at a corner.
+  beside = neighbor(id, side, 0) else return
+  if glacier.is_solid(beside) { return }
+  if neighbor(id, side, 1) is some(downhill) { glacier.pour(id, downhill, capacity) }
+
+  // Rounding up keeps the last unit moving, so that a flat floor drains dry.
+  excess = glacier.cells[id].water - glacier.cells[beside].water
+  if excess > 0 { glacier.pour(id, beside, (excess + 1) / 2) }
+}
+
+// Each cell is looked at once in this many ticks, which is a round.
+const round_ticks = 20
+
+// The cells whose water is due to freeze on this tick.
+pub fn due_to_freeze(glacier: Glacier, tick: Size) -> List<CellId> {
+  var due = List<CellId>()
+  for id in tick % round_ticks..cell_count by round_ticks {
+    is_its_turn = (tick / round_ticks + stagger(id)) % rounds_to_freeze(glacier.cells[id]) == 0
+    if is_its_turn and is_pooled_on_ice(glacier, id) { due.push(id) }
+  }
+
+  due
+}
+
+fn rounds_to_freeze(cell: Cell) -> Int {
+  if cell.chill > 20 { 4 } else if cell.ground == :salt { 24 } else { 12 }
+}
+
+// Neighboring cells take their turns at unrelated times, so that new ice grows unevenly.
+fn stagger(id: CellId) -> Size { id * id % 97 }
+
+// A pool freezes from its floor up. A trickle is too thin to freeze.
+fn is_pooled_on_ice(glacier: Glacier, id: CellId) -> Bool {
+  if glacier.cells[id].water < rime_units { return false }
+  glacier.is_solid(neighbor(id, 0, 1) else return true)
+}
