@@ -1,0 +1,86 @@
+// The tongue's shape, and the four ways in which it can change. Other code proposes moves, and
+// these refuse any that would take it through ice or through itself.
+import ./bead { are_touching, fits }
+import ./glacier { Glacier }
+import ./grid { Point }
+
+pub const max_beads = 72
+
+// The beads go from the mouth to the tip.
+pub type Tongue { pub readonly beads: List<Point> }
+  claim 1 <= @beads.size <= max_beads
+  // The tongue has no gaps, so it can't jump a wall.
+  claim every i in 1..@beads.size { are_touching(@beads[i - 1], @beads[i]) }
+  // Only neighbors touch, so it can't cross itself.
+  claim every j in 0..@beads.size {
+    every i in 0..j - 1 { not are_touching(@beads[i], @beads[j]) }
+  }
+
+pub fn Tongue.new(mouth: Point) -> Tongue { Tongue { beads: [mouth] } }
+
+pub fn Tongue.tip(self) -> Point { @beads[@beads.size - 1] }
+
+pub fn Tongue.is_home(self) -> Bool { @beads.size == 1 }
+
+pub spec fn Tongue.is_clear_of(self, glacier: Glacier) -> Bool {
+  every i in 0..@beads.size { bead.is_clear(@beads[i], glacier) }
+}
+
+pub fn Tongue.overlaps(self, id: grid.CellId) -> Bool { @beads.any(it => bead.overlaps(it, id)) }
+
+// Whether one bead at `place` could stand in for those in `from..to`. That range may be empty.
+fn Tongue.has_room(self, place: Point, from: Int, to: Int) -> Bool {
+  require 1 <= from <= to <= @beads.size
+
+  for i in 0..from {
+    if are_touching(@beads[i], place) != (i == from - 1) { return false }
+  }
+
+  for i in to..@beads.size {
+    if are_touching(place, @beads[i]) != (i == to) { return false }
+  }
+
+  true
+}
+
+// Adds a new tip. This and the next two return false if they had to refuse.
+pub fn Tongue.extend(edit self, place: Point, glacier: Glacier) -> Bool {
+  claim if old @is_clear_of(glacier) { @is_clear_of(glacier) }
+
+  size = @beads.size
+  if size == max_beads or not @has_room(place, size, size) or not fits(place, glacier) {
+    return false
+  }
+
+  @beads.push(place)
+  true
+}
+
+// Moves a bead other than the one in the mouth.
+pub fn Tongue.shift(edit self, index: Int, place: Point, glacier: Glacier) -> Bool {
+  require 1 <= index < @beads.size
+  claim if old @is_clear_of(glacier) { @is_clear_of(glacier) }
+  claim @beads.size == old @beads.size
+
+  if not @has_room(place, index, index + 1) or not fits(place, glacier) { return false }
+  @beads[index] = place
+  true
+}
+
+// Takes up slack, by putting one bead in place of the one at `index` and the next.
+pub fn Tongue.merge(edit self, index: Int, place: Point, glacier: Glacier) -> Bool {
+  require 1 <= index < @beads.size - 1
+  claim if old @is_clear_of(glacier) { @is_clear_of(glacier) }
+
+  if not @has_room(place, index, index + 2) or not fits(place, glacier) { return false }
+  _ = @beads.remove(index + 1)
+  @beads[index] = place
+  true
+}
+
+// Takes off the tip, unless the tongue is already home.
+pub fn Tongue.shorten(edit self) {
+  claim @beads == (old @beads)[..max(old @beads.size - 1, 1)]
+
+  if not @is_home() { _ = @beads.pop() }
+}
