@@ -1,0 +1,64 @@
+// The temperature of each stretch of the tongue.
+import ./tongue { max_beads }
+
+// Temperatures are in thousandths of a degree Celsius.
+pub const degree = 1000
+pub const blood_heat = 38 * degree
+pub const blue_point = 12 * degree
+pub const freezing_point = 0
+
+pub type Temperature = Int where freezing_point <= it <= blood_heat
+
+// No stretch cools by more than this in a tick, however many things are chilling it.
+pub const fastest_cooling = 130
+
+// So a stretch is blue for at least this long before it sticks, which is a second and a half.
+pub const warning_ticks = 90
+
+// Stretches are counted from the tip, and include those that are still in the mouth. So each keeps
+// its own temperature as the tongue slides in and out.
+pub type Flesh { pub readonly temperatures: List<Temperature> }
+  claim @temperatures.size == max_beads
+
+pub fn Flesh.new() -> Flesh { Flesh { temperatures: List.filled(max_beads, blood_heat) } }
+
+pub fn Flesh.is_stuck(self) -> Bool { @temperatures.any(it => it <= freezing_point) }
+
+pub fn Flesh.coldest(self) -> Temperature {
+  @temperatures.min() else panic("a tongue has stretches")
+}
+
+pub spec fn Flesh.has_cooled_gently_from(self, earlier: Flesh) -> Bool {
+  every stretch in 0..max_beads {
+    @temperatures[stretch] >= earlier.temperatures[stretch] - fastest_cooling
+  }
+}
+
+// Gives each stretch its heat for one tick. A loss is negative.
+pub fn Flesh.exchange_heat(edit self, gains: [Int]) {
+  require gains.size == max_beads
+  claim @has_cooled_gently_from(old self)
+
+  for stretch in 0..max_beads {
+    gain = max(gains[stretch], -fastest_cooling)
+    @temperatures[stretch] = (@temperatures[stretch] + gain).clamp(freezing_point, blood_heat)
+  }
+}
+
+// `history` is one stretch's temperature at each tick. If it's frozen at `now`, then it was blue at
+// every tick `then` of the warning time.
+pub proof fn turns_blue_first(history: [Temperature], then: Size, now: Size) {
+  require every tick in 1..history.size { history[tick] >= history[tick - 1] - fastest_cooling }
+  require now - warning_ticks <= then <= now < history.size
+  claim if history[now] <= freezing_point { history[then] <= blue_point }
+
+  cooling_adds_up(history, then, now)
+}
+
+proof fn cooling_adds_up(history: [Temperature], then: Size, now: Size) {
+  require every tick in 1..history.size { history[tick] >= history[tick - 1] - fastest_cooling }
+  require then <= now < history.size
+  claim history[now] >= history[then] - (now - then) * fastest_cooling
+
+  if then < now { cooling_adds_up(history, then, now - 1) }
+}
