@@ -1,0 +1,103 @@
+// How the tongue tries to move. Each move is only a proposal, which tongue.stet may refuse.
+// Distances here are in pixels, and speeds in pixels a tick.
+import ./glacier { Glacier }
+import ./grid { Point, Vector, vector }
+import ./heat
+import ./tongue { Tongue }
+
+const reaching_speed = 6.0
+const withdrawing_speed = 11.0
+
+// Where the way ahead is blocked, the tip feels to each side by these angles, in radians. That
+// slides it along tunnels and into salty veins.
+const swerves = [0.0, 0.45, -0.45, 0.9, -0.9]
+
+// Moves the tip a step toward `target`.
+pub fn reach(edit tongue: Tongue, target: Point, glacier: Glacier) {
+  claim if old tongue.is_clear_of(glacier) { tongue.is_clear_of(glacier) }
+
+  tip = tongue.tip()
+  way = target.pixels() - tip.pixels()
+  direction = way.normalize() else return
+
+  // The tongue can't fold back on itself, so it backs toward a target that's behind it.
+  if direction.dot(heading(tongue)) < -0.45 {
+    if way.length() > withdrawing_speed { withdraw(edit tongue, glacier) }
+    return
+  }
+
+  for angle in swerves {
+    stride = min(way.length(), reaching_speed) * (1.0 - 0.6 * angle.abs())
+    place = Point.near(tip.pixels() + direction.rotate(vector(angle.cos(), angle.sin())) * stride)
+    if not tongue.is_home() and tongue.shift(tongue.beads.size - 1, place, glacier) { return }
+    if tongue.extend(place, glacier) { return }
+  }
+}
+
+// The way that the tip points, or zero while the tongue is home.
+pub fn heading(tongue: Tongue) -> Vector {
+  behind = tongue.beads[max(tongue.beads.size - 3, 0)]
+  (tongue.tip().pixels() - behind.pixels()).normalize_or_zero()
+}
+
+// Whether `after` has fewer beads than `before`, or as many with the last one drawn in.
+pub spec fn is_shorter(after: Tongue, before: Tongue) -> Bool {
+  after.beads.size < before.beads.size
+    or (after.beads.size == before.beads.size and tip_link(after) < tip_link(before))
+}
+
+spec fn tip_link(tongue: Tongue) -> Int {
+  tongue.beads[max(tongue.beads.size - 2, 0)].distance_squared(tongue.tip())
+}
+
+// Draws the tongue in along its own path. Refrozen ice slows that, but can't stop it.
+pub fn withdraw(edit tongue: Tongue, glacier: Glacier) {
+  claim if old tongue.is_clear_of(glacier) { tongue.is_clear_of(glacier) }
+  claim old tongue.is_home() or is_shorter(tongue, old tongue)
+
+  if tongue.is_home() { return }
+  last = tongue.beads.size - 1
+  (behind, tip) = (tongue.beads[last - 1], tongue.tip())
+  place = step_toward(tip, behind, speed_home(tongue, glacier))
+  is_nearer = 0 < behind.distance_squared(place) < behind.distance_squared(tip)
+  if not (is_nearer and tongue.shift(last, place, glacier)) { tongue.shorten() }
+}
+
+fn speed_home(tongue: Tongue, glacier: Glacier) -> F64 {
+  grips = tongue.beads.count(place => heat.is_gripped(place, glacier))
+  withdrawing_speed / F64(1 + min(grips, 5))
+}
+
+fn step_toward(from: Point, to: Point, distance: F64) -> Point {
+  way = to.pixels() - from.pixels()
+  Point.near(from.pixels() + way.normalize_or_zero() * min(distance, way.length()))
+}
+
+// Lets the tongue's body ripple, and pull taut round the tunnel's bends.
+pub fn slither(edit tongue: Tongue, glacier: Glacier, tick: Size) {
+  claim if old tongue.is_clear_of(glacier) { tongue.is_clear_of(glacier) }
+
+  var index = 1
+  while index < tongue.beads.size - 1 {
+    _ = tongue.shift(index, eased(tongue, index, tick), glacier)
+    if index + 2 < tongue.beads.size and is_slack(tongue, index) {
+      between = tongue.beads[index].pixels().mix(tongue.beads[index + 1].pixels(), 0.5)
+      _ = tongue.merge(index, Point.near(between), glacier)
+    }
+
+    index += 1
+  }
+}
+
+// Where a bead goes when its neighbors pull on it, and a wave passes down the tongue.
+fn eased(tongue: Tongue, index: Int, tick: Size) -> Point {
+  (before, after) = (tongue.beads[index - 1].pixels(), tongue.beads[index + 1].pixels())
+  sideways = (after - before).normalize_or_zero().perpendicular()
+  ripple = sideways * 0.35 * (F64(index) * 0.6 - F64(tick) * 0.11).sin()
+  Point.near(tongue.beads[index].pixels().mix(before.mix(after, 0.5), 0.14) + ripple)
+}
+
+// Whether the three links around a bead and the next have bunched into the length of two.
+fn is_slack(tongue: Tongue, index: Int) -> Bool {
+  (tongue.beads[index + 2].pixels() - tongue.beads[index - 1].pixels()).length() < 36.0
+}
