@@ -45,14 +45,18 @@ pub fn due_to_freeze(glacier: Glacier, tick: Size) -> List<CellId> {
 }
 
 fn rounds_to_freeze(cell: Cell) -> Int {
-  if cell.chill > 20 { 4 } else if cell.ground == :salt { 24 } else { 12 }
+  if cell.chill > 20 { 4 } else if cell.ground == :salt { 24 } else { 8 }
 }
 
 // Neighboring cells take their turns at unrelated times, so that new ice grows unevenly.
 fn stagger(id: CellId) -> Size { id * id % 97 }
 
-// A pool freezes from its floor up. A trickle is too thin to freeze.
+// A pool freezes inward from its floor and its walls. A trickle is too thin to freeze.
 fn is_pooled_on_ice(glacier: Glacier, id: CellId) -> Bool {
   if glacier.cells[id].water < rime_units { return false }
-  glacier.is_solid(neighbor(id, 0, 1) else return true)
+  is_wall(glacier, id, 0, 1) or is_wall(glacier, id, -1, 0) or is_wall(glacier, id, 1, 0)
+}
+
+fn is_wall(glacier: Glacier, id: CellId, across: Int, down: Int) -> Bool {
+  glacier.is_solid(neighbor(id, across, down) else return true)
 }

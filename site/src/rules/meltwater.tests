@@ -33,16 +33,11 @@ test "water doesn't climb, or leak through a corner" {
   expect water_at(settled([" #", "~#", "# "]), 0, 1) == 40
 }
 
-test "a pool freezes from its floor up" {
-  var glacier = sketch(["~", "~", "~"]), frozen = List<CellId>()
-  for tick in 0..720 {
-    for id in due_to_freeze(glacier, tick) {
-      glacier.freeze(id)
-      frozen.push(id)
-    }
-  }
-
-  expect frozen == [240, 120, 0]
+test "a pool freezes first at its floor and its walls" {
+  glacier = sketch(["#~~~", "#~~~"])
+  var due = List<CellId>()
+  for tick in 0..160 { due.extend(due_to_freeze(glacier, tick)) }
+  expect due.sorted() == [1, 3, 121, 122, 123]
 }
 
 fn chances_in_eight_seconds(cell: Cell) -> Int {
@@ -54,7 +49,7 @@ fn chances_in_eight_seconds(cell: Cell) -> Int {
 
 test "water freezes sooner in a cold pocket, later in salt, and not at all as a trickle" {
   expect chances_in_eight_seconds(Cell { water: 30, chill: 80 }) == 6
-  expect chances_in_eight_seconds(Cell { water: 30 }) == 2
+  expect chances_in_eight_seconds(Cell { water: 30 }) == 3
   expect chances_in_eight_seconds(Cell { water: 30, ground: :salt }) == 1
   expect chances_in_eight_seconds(Cell { water: 3 }) == 0
 }

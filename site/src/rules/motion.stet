@@ -73,13 +73,13 @@ fn step_toward(from: Point, to: Point, distance: F64) -> Point {
   Point.near(from.pixels() + way.normalize_or_zero() * min(distance, way.length()))
 }
 
-// Lets the tongue's body ripple, and pull taut round the tunnel's bends.
+// Lets the tongue's body ripple, sag and pull taut round the tunnel's bends.
 pub fn slither(edit tongue: Tongue, glacier: Glacier, tick: Size) {
   claim if old tongue.is_clear_of(glacier) { tongue.is_clear_of(glacier) }
 
   var index = 1
   while index < tongue.beads.size - 1 {
-    _ = tongue.shift(index, eased(tongue, index, tick), glacier)
+    _ = tongue.shift(index, eased(tongue, index, glacier, tick), glacier)
     if index + 2 < tongue.beads.size and is_slack(tongue, index) {
       between = tongue.beads[index].pixels().mix(tongue.beads[index + 1].pixels(), 0.5)
       _ = tongue.merge(index, Point.near(between), glacier)
@@ -90,11 +90,15 @@ pub fn slither(edit tongue: Tongue, glacier: Glacier, tick: Size) {
 }
 
 // Where a bead goes when its neighbors pull on it, and a wave passes down the tongue.
-fn eased(tongue: Tongue, index: Int, tick: Size) -> Point {
+fn eased(tongue: Tongue, index: Int, glacier: Glacier, tick: Size) -> Point {
   (before, after) = (tongue.beads[index - 1].pixels(), tongue.beads[index + 1].pixels())
   sideways = (after - before).normalize_or_zero().perpendicular()
   ripple = sideways * 0.35 * (F64(index) * 0.6 - F64(tick) * 0.11).sin()
-  Point.near(tongue.beads[index].pixels().mix(before.mix(after, 0.5), 0.14) + ripple)
+
+  // It sinks in a pool. Otherwise it would pull clear of every dip before the water froze.
+  place = tongue.beads[index]
+  sag = vector(0.0, if glacier.cells[place.cell()].water > 0 { 0.7 } else { 0.08 })
+  Point.near(place.pixels().mix(before.mix(after, 0.5), 0.14) + ripple + sag)
 }
 
 // Whether the three links around a bead and the next have bunched into the length of two.

@@ -1,0 +1,113 @@
+// The ice, the tongue and its warmth, advancing together. The page's three rules are claimed here.
+import ./bead
+import ./flesh { Flesh }
+import ./glacier { Glacier, Ground, Units }
+import ./grid { CellId, Point }
+import ./heat
+import ./meltwater
+import ./motion
+import ./tongue { Tongue }
+
+pub const ticks_per_second = 60
+
+// The tip melts the ice that's this near to it.
+pub const lick_radius = 290
+
+// The cow's breath takes this long to pass each bead of a stuck tongue.
+const breath_ticks_per_bead = 8
+
+// What the player is asking of the tongue.
+pub type Intent = reach(Point) | pull_back
+
+pub type World {
+  pub readonly glacier: Glacier,
+  pub readonly tongue: Tongue,
+  pub readonly flesh: Flesh = Flesh(),
+  pub readonly ticks: Size = 0,
+  // The cells that the latest tick licked.
+  pub readonly licked: List<CellId> = [],
+  // Once her tongue sticks, the cow breathes down it until it's home. This is for how long so far.
+  breath_ticks: Size? = none,
+}
+  // No part of the tongue is ever in solid ice.
+  claim @tongue.is_clear_of(@glacier)
+
+// Returns none if the mouth would be in the ice.
+pub fn World.new(take glacier: Glacier, mouth: Point) -> World? {
+  if not bead.fits(mouth, glacier) { return none }
+  World { glacier, tongue: Tongue(mouth) }
+}
+
+pub fn World.is_breathing(self) -> Bool { @breath_ticks is not none }
+
+// How many beads her breath has reached.
+pub fn World.breath_reach(self) -> Size { (@breath_ticks else 0) / breath_ticks_per_bead }
+
+pub fn World.tick(edit self, intent: Intent) {
+  // Melting, running and freezing never change the total units of water.
+  claim @glacier.units() == old @glacier.units()
+
+  // A frozen stretch holds the tongue fast, and nothing else can keep it from coming back.
+  claim if old @flesh.is_stuck() { @tongue.beads == old @tongue.beads }
+  claim if intent == :pull_back and not old @flesh.is_stuck() and not old @tongue.is_home() {
+    motion.is_shorter(@tongue, old @tongue)
+  }
+
+  // This is what `flesh.turns_blue_first` needs.
+  claim @flesh.has_cooled_gently_from(old @flesh)
+
+  @licked.clear()
+  if not @flesh.is_stuck() {
+    if intent is :reach(target) and not @is_breathing() {
+      @reach(target)
+    } else {
+      motion.withdraw(edit @tongue, @glacier)
+    }
+  }
+
+  meltwater.flow(edit @glacier, @ticks)
+  refreeze(edit @glacier, @tongue, @ticks)
+  @flesh.exchange_heat(heat.gains(@tongue, @glacier, not @licked.is_empty(), @breath_reach()))
+  @breath_ticks = @next_breath()
+  @ticks += 1
+}
+
+fn World.reach(edit self, target: Point) {
+  @licked = lick(edit @glacier, @tongue.tip())
+  motion.reach(edit @tongue, target, @glacier)
+  motion.slither(edit @tongue, @glacier, @ticks)
+}
+
+fn World.next_breath(self) -> Size? {
+  if @flesh.is_stuck() or (@is_breathing() and not @tongue.is_home()) {
+    (@breath_ticks else 0) + 1
+  } else {
+    none
+  }
+}
+
+table melting_rate(ground: Ground) -> Units {
+  :plain => 1
+  :salt  => 6
+  :rock  => 0
+}
+
+// Melts the ice around the tip, and returns the cells that had some.
+fn lick(edit glacier: Glacier, tip: Point) -> List<CellId> {
+  claim glacier.units() == old glacier.units()
+  claim glacier.is_as_open_as(old glacier)
+
+  icy = grid.cells_within(lick_radius, tip).filter(id => glacier.cells[id].ice > 0)
+  for id in icy { glacier.melt(id, melting_rate(glacier.cells[id].ground)) }
+  icy
+}
+
+// New ice closes in right up to the tongue, but leaves the cells that it's lying in.
+fn refreeze(edit glacier: Glacier, tongue: Tongue, tick: Size) {
+  claim glacier.units() == old glacier.units()
+  claim if tongue.is_clear_of(old glacier) { tongue.is_clear_of(glacier) }
+
+  for id in meltwater.due_to_freeze(glacier, tick) {
+    if not tongue.overlaps(id) { glacier.freeze(id) }
+  }
+}

@@ -1,0 +1,118 @@
+import random
+import ./glacier { Cell, rime_units }
+
+const mouth = Point { x: 1000, y: 600 }
+
+// A world with air down to y = 800, and below that whatever `cell_at` says.
+fn world_of(cell_at: fn(Point) -> Cell) -> World {
+  glacier = Glacier(id => if grid.center(id).y < 800 { Cell {} } else { cell_at(grid.center(id)) })
+  World(glacier, mouth) else panic("the mouth is in the air")
+}
+
+fn rime() -> World { world_of(_ => Cell { ice: rime_units }) }
+
+// It's open air, with a cold band across it.
+fn cold_band() -> World {
+  world_of(at => Cell { chill: if 2000 <= at.y < 2400 { 100 } else { 0 } })
+}
+
+fn World.hold(edit self, x: grid.X, y: grid.Y, ticks: Int) {
+  for _ in 0..ticks { @tick(:reach(Point { x, y })) }
+}
+
+fn World.let_go(edit self, ticks: Int) {
+  for _ in 0..ticks { @tick(:pull_back) }
+}
+
+test "salt gives way at least twice as fast as plain ice, and rock not at all" {
+  var depths = List<Int>()
+  for ground in Ground.all {
+    var world = world_of(_ => Cell { ice: rime_units, ground })
+    world.hold(1000, 7000, 60)
+    depths.push(world.tongue.tip().y - 800)
+  }
+
+  expect depths[0] > 400 and depths[1] > 2 * depths[0] and depths[2] < 0
+}
+
+test "the tongue sticks in the cold band and nowhere else, and then can't be moved" {
+  var world = cold_band()
+  while not world.flesh.is_stuck() { world.hold(1000, 4000, 1) }
+  beads = copy world.tongue.beads
+  for stretch, place in beads.reversed() {
+    if world.flesh.temperatures[stretch] <= flesh.blue_point { expect 1900 <= place.y < 2500 }
+  }
+
+  world.let_go(20)
+  world.hold(5000, 4000, 20)
+  expect world.tongue.beads == beads
+}
+
+test "the cow breathes a stuck tongue free, and brings it home before it goes out again" {
+  var world = cold_band()
+  while not world.flesh.is_stuck() { world.hold(1000, 4000, 1) }
+  stuck_at = world.ticks
+  while world.is_breathing() { world.hold(1000, 4000, 1) }
+  expect world.tongue.is_home() and not world.flesh.is_stuck()
+  expect 60 < world.ticks - stuck_at < 240
+}
+
+test "pulling back at the first sign of blue saves the tongue, and her mouth warms it" {
+  var world = cold_band()
+  while world.flesh.coldest() > flesh.blue_point { world.hold(1000, 7000, 1) }
+  for _ in 0..150 {
+    world.let_go(1)
+    expect not world.flesh.is_stuck()
+  }
+
+  expect world.flesh.coldest() == flesh.blood_heat
+}
+
+test "meltwater runs back to a dip in the tunnel, and refreezes around the tongue" {
+  var world = rime()
+  world.hold(2000, 2400, 170)
+  world.hold(3200, 1400, 400)
+  gripped = world.tongue.beads.filter(place => heat.is_gripped(place, world.glacier))
+  expect not gripped.is_empty() and gripped.all(place => place.y > 1800)
+
+  // Once the tongue has gone, the way is shut.
+  world.let_go(900)
+  expect world.tongue.is_home() and gripped.any(place => world.glacier.is_solid(place.cell()))
+}
+
+// Which side of the line from a to b a point is on.
+fn side(a: Point, b: Point, point: Point) -> Int {
+  ((b.x - a.x) * (point.y - a.y) - (b.y - a.y) * (point.x - a.x)).clamp(-1, 1)
+}
+
+// This looks at the line through the beads, and shares no geometry with the rules.
+fn crosses_itself(beads: [Point]) -> Bool {
+  for j in 1..beads.size {
+    for i in 1..j - 1 {
+      (a, b, c, d) = (beads[i - 1], beads[i], beads[j - 1], beads[j])
+      if side(a, b, c) != side(a, b, d) and side(c, d, a) != side(c, d, b) { return true }
+    }
+  }
+
+  false
+}
+
+test "wild scribbling keeps every rule" {
+  for seed in 1..=6 {
+    var rng = random.new(seed)
+    var world =
+      world_of(at => Cell { ice: rime_units, ground: if at.x < 1500 { :salt } else { :plain } })
+    for _ in 0..100 {
+      target = Point { x: rng.below(3000), y: rng.below(3000) }
+      for _ in 0..rng.below(50) {
+        world.tick(:reach(target))
+        expect not crosses_itself(world.tongue.beads)
+        expect world.tongue.beads.all(place => world.glacier.cells[place.cell()].ice == 0)
+      }
+
+      expect world.glacier.cells.sum(cell => cell.ice + cell.water) == 90 * 120 * 12
+    }
+
+    expect world.glacier.cells.any(cell => cell.has_refrozen)
+  }
+}
