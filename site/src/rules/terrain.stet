@@ -1,0 +1,82 @@
+// Makes a glacier from a number. Distances here are in pixels.
+import random
+import extra/perlin { Noise }
+import ./glacier { Cell, Chill, Glacier, rime_units }
+import ./grid { Point, Vector, vector }
+import ./world { World }
+
+pub type GlacierNumber = Int where 1 <= it <= 9999
+
+pub const mouth = Point { x: 2620, y: 2160 }
+
+pub data Circle { middle: Vector, radius: F64 }
+
+pub type Terrain {
+  pub readonly cold_pockets: List<Circle>,
+  // Caves below the god, into which meltwater can be drained.
+  pub readonly hollows: List<Circle>,
+  veins: Noise,
+  roughness: Noise,
+}
+
+// Each glacier moves these about a little. They leave a warm way to his hair, to learn on.
+const pocket_sites = [
+  (470.0, 340.0), (690.0, 390.0), (300.0, 560.0), (560.0, 520.0), (790.0, 570.0),
+]
+
+const hollow_sites = [(410.0, 645.0), (650.0, 690.0)]
+
+pub fn Terrain.new(number: GlacierNumber) -> Terrain {
+  var rng = random.new(number)
+  Terrain {
+    cold_pockets: scatter(pocket_sites, 38.0, edit rng),
+    hollows: scatter(hollow_sites, 14.0, edit rng),
+    veins: Noise { grid_spacing: 330.0, seed: rng.next(), octaves: 2, gain: 0.3 },
+    roughness: Noise { grid_spacing: 90.0, seed: rng.next(), octaves: 2 },
+  }
+}
+
+fn scatter(sites: [(F64, F64)], spread: F64, edit rng: random.Rng) -> List<Circle> {
+  var circles = List<Circle>()
+  for (x, y) in sites {
+    offset = vector(rng.float() - 0.5, rng.float() - 0.5) * 2.0 * spread
+    circles.push(Circle { middle: vector(x, y) + offset, radius: 62.0 + 22.0 * rng.float() })
+  }
+
+  circles
+}
+
+pub fn Terrain.world(self) -> World {
+  World(Glacier(id => @cell_at(grid.center(id).pixels())), mouth)
+    else panic("the mouth is above the ice")
+}
+
+fn Terrain.cell_at(self, at: Vector) -> Cell {
+  bump = @roughness.sample(at.x, at.y)
+  if at.y < 256.0 + 9.0 * bump { return Cell {} }
+  if is_rock(at, bump) { return Cell { ground: :rock } }
+
+  chill = @chill_at(at)
+  if @hollows.any(hollow => is_in_hollow(at, hollow, bump)) { return Cell { chill } }
+  is_salty = @veins.sample(at.x, at.y).abs() < 0.085
+  Cell { ice: rime_units, chill, ground: if is_salty { :salt } else { :plain } }
+}
+
+// The ice lies in a bowl of rock, with steep sides and a flat floor.
+fn is_rock(at: Vector, bump: F64) -> Bool {
+  ((at.x - 490.0) / 440.0).powi(4) + ((at.y - 250.0) / 515.0).powi(6) > 1.0 + 0.2 * bump
+}
+
+// A hollow is wider than it's high.
+fn is_in_hollow(at: Vector, hollow: Circle, bump: F64) -> Bool {
+  (at - hollow.middle).times(vector(0.85, 1.8)).length() < hollow.radius * (1.0 + 0.3 * bump)
+}
+
+fn Terrain.chill_at(self, at: Vector) -> Chill {
+  var depth = 0.0
+  for pocket in @cold_pockets {
+    depth = max(depth, 1.0 - (at - pocket.middle).length() / pocket.radius)
+  }
+
+  (depth * 170.0).to_int_clamped(0, 100)
+}
