@@ -1,0 +1,81 @@
+// A whole game: three days of licking, each of which ends with a portrait.
+import ./glacier { Glacier }
+import ./god
+import ./world { Intent, World, ticks_per_second }
+
+pub const last_day = 3
+pub const day_ticks = 45 * ticks_per_second
+pub const dusk_ticks = 2 * ticks_per_second
+
+// This is long enough for a stuck tongue to come home, and for the pools to freeze.
+const night_ticks = 25 * ticks_per_second
+
+// The god wakes as soon as this much of him is showing.
+pub const waking_percent = 90
+
+pub type Day = Int where 1 <= it <= last_day
+
+// Dawn waits for the first lick, and night waits while the portrait is looked at.
+pub type Phase = dawn | daylight(ticks_left: Int) | dusk(ticks_left: Int) | night
+
+// The ice as it was when a day ended.
+pub data Portrait { key day: Day, percent: Int, glacier: Frozen<Glacier> }
+
+pub fn Portrait.is_awake(self) -> Bool { @percent >= waking_percent }
+
+pub type Saga {
+  pub readonly world: World,
+  pub readonly day: Day = 1,
+  pub readonly phase: Phase = :dawn,
+  pub readonly portraits: List<Portrait> = [],
+}
+  // Every day that has ended has exactly one portrait.
+  claim @portraits.size == if @phase is :dawn | :daylight(_) { @day - 1 } else { @day }
+  claim every i in 0..@portraits.size { @portraits[i].day == i + 1 }
+
+pub fn Saga.new(take world: World) -> Saga { Saga { world } }
+
+pub fn Saga.is_god_awake(self) -> Bool { @portraits.any(portrait => portrait.is_awake()) }
+
+pub fn Saga.is_over(self) -> Bool { @phase == :night and (@day == last_day or @is_god_awake()) }
+
+pub fn Saga.daylight_ticks_left(self) -> Int {
+  match @phase {
+    :dawn => day_ticks
+    :daylight(ticks_left) => ticks_left
+    :dusk(_) | :night => 0
+  }
+}
+
+pub fn Saga.tick(edit self, intent: Intent) {
+  claim @world.glacier.units() == old @world.glacier.units()
+
+  match @phase {
+    :dawn => if intent is :reach(_) { @phase = :daylight(day_ticks) }
+    :daylight(ticks_left) => {
+      @world.tick(intent)
+      percent = god.percent_showing(@world.glacier)
+      if ticks_left > 1 and percent < waking_percent {
+        @phase = :daylight(ticks_left - 1)
+      } else {
+        @portraits.push(Portrait { day: @day, percent, glacier: Frozen.of(@world.glacier) })
+        @phase = :dusk(dusk_ticks)
+      }
+    }
+    :dusk(ticks_left) => {
+      @world.tick(:pull_back)
+      @phase = if ticks_left > 1 { :dusk(ticks_left - 1) } else { :night }
+    }
+    :night => {}
+  }
+}
+
+// Passes the night, if there's another day to come.
+pub fn Saga.sleep(edit self) {
+  claim @world.glacier.units() == old @world.glacier.units()
+
+  if @phase != :night or @is_over() { return }
+  for _ in 0..night_ticks { @world.tick(:pull_back) }
+  @day += 1
+  @phase = :dawn
+}

@@ -1,0 +1,43 @@
+import ./flesh
+import ./grid { Point }
+import ./terrain { Terrain }
+
+fn new_saga(number: terrain.GlacierNumber) -> Saga { Saga(Terrain(number).world()) }
+
+const at_his_face = Intent.reach(Point { x: 3400, y: 4100 })
+
+test "the day waits for the first lick, and then lasts 45 seconds" {
+  var saga = new_saga(1)
+  for _ in 0..100 { saga.tick(:pull_back) }
+  expect saga.phase == :dawn
+  for _ in 0..2700 { saga.tick(at_his_face) }
+  expect saga.phase == :daylight(1) and saga.portraits.is_empty()
+  saga.tick(at_his_face)
+  expect saga.portraits.map(it => it.percent) == [god.percent_showing(saga.world.glacier)]
+}
+
+test "a night frees a stuck tongue and freezes the pools, and can't be slept twice" {
+  var saga = new_saga(1)
+  saga.tick(at_his_face)
+  while saga.daylight_ticks_left() > 600 { saga.tick(:pull_back) }
+  while saga.phase != :night { saga.tick(:reach(Point { x: 8200, y: 5600 })) }
+  expect saga.world.is_breathing() and saga.world.glacier.cells.any(cell => cell.water >= 12)
+
+  saga.sleep()
+  saga.sleep()
+  expect saga.day == 2 and saga.phase == :dawn
+  expect saga.world.tongue.is_home() and saga.world.flesh.coldest() == flesh.blood_heat
+  expect saga.world.glacier.cells.all(cell => cell.water < 12)
+}
+
+test "there are three days and no more" {
+  var saga = new_saga(1)
+  for _ in 0..4 {
+    saga.sleep()
+    saga.tick(at_his_face)
+    while saga.phase != :night { saga.tick(:pull_back) }
+  }
+
+  expect saga.is_over() and not saga.is_god_awake()
+  expect saga.portraits.map(it => (it.day, it.percent)) == [(1, 0), (2, 0), (3, 0)]
+}
