@@ -1,0 +1,145 @@
+// Draws the glacier, its tunnels and its meltwater.
+import browser
+import math { tau }
+import ../rules/glacier { Cell, Glacier, capacity }
+import ../rules/grid { CellId, Vector, columns, vector }
+import ../rules/terrain { Circle }
+import ./camera { world_height, world_width }
+import ./outline { cell_pixels, outlines }
+import ./brush { Pen, disc, jitter, offscreen, polygons, shading, stroke, trace }
+
+// What never changes in a glacier is painted once, at this many times the world's size.
+const sharpness = 2.0
+
+// `cave` is what lies behind the ice, and `frost` is the ice before any of it has melted.
+pub data Layers { cave: HTMLCanvasElement, frost: HTMLCanvasElement, cold_pockets: List<Circle> }
+
+pub fn Layers.new(glacier: Glacier, cold_pockets: [Circle]) -> Layers {
+  Layers { cave: paint_cave(glacier), frost: paint_frost(glacier), cold_pockets }
+}
+
+fn new_layer() -> Pen {
+  pen = offscreen(world_width * sharpness, world_height * sharpness)
+  pen.scale(sharpness, sharpness)
+  pen
+}
+
+fn shape_of(glacier: Glacier, is_inside: fn(Cell) -> Bool) -> Path2D {
+  polygons(outlines(glacier.cells.map(cell => is_inside(cell))))
+}
+
+fn paint_cave(glacier: Glacier) -> HTMLCanvasElement {
+  pen = new_layer()
+
+  // The first outline is the outermost, so this takes in the hollows too.
+  pen.clip(polygons(outlines(glacier.cells.map(cell => cell.ice > 0))[..1]))
+  pen.fill_style = shading(pen, 250.0, world_height, ["#1d3557", "#12203f", "#0b1229"])
+  pen.fill_rect(0, 0, world_width, world_height)
+  paint_facets(pen, 0.035)
+  pen.canvas
+}
+
+fn paint_frost(glacier: Glacier) -> HTMLCanvasElement {
+  pen = new_layer()
+  pen.fill_style = shading(pen, 240.0, world_height, ["#bfe9f2", "#79c0dc", "#4a93c0", "#2b5f97"])
+  pen.fill_rect(0, 0, world_width, world_height)
+  paint_facets(pen, 0.13)
+  paint_salt(pen, glacier)
+  pen.canvas
+}
+
+// Covers the world with uneven triangles, each of which catches a different amount of light.
+fn paint_facets(pen: Pen, brightness: F64) {
+  for row in 2..13 {
+    for column in -1..15 {
+      diagonal: List<Vector> = [facet_corner(column, row), facet_corner(column + 1, row + 1)]
+      for half, corner in [facet_corner(column + 1, row), facet_corner(column, row + 1)] {
+        pen.fill_style = "rgb(255 255 255 / {brightness * jitter(row * 20 + column, half)})"
+        pen.fill(polygons([diagonal + [corner]]))
+      }
+    }
+  }
+}
+
+fn facet_corner(column: Int, row: Int) -> Vector {
+  corner = row * 20 + column
+  vector(F64(column) + 0.7 * jitter(corner, 2), F64(row) + 0.7 * jitter(corner, 3)) * 68.0
+}
+
+fn paint_salt(pen: Pen, glacier: Glacier) {
+  veins = shape_of(glacier, cell => cell.ground == :salt)
+  trace(pen, "rgb(255 244 214 / 0.22)", 7.0, veins)
+  pen.fill_style = "rgb(255 236 196 / 0.72)"
+  pen.fill(veins)
+  for id, cell in glacier.cells {
+    if cell.ground != :salt { continue }
+    at = grid.center(id).pixels() + vector(jitter(id, 0) - 0.5, jitter(id, 1) - 0.5) * cell_pixels
+    disc(pen, if id % 3 == 0 { "#e3b36b" } else { "#fff" }, at, 0.5 + 1.1 * jitter(id, 2))
+  }
+}
+
+pub fn draw_cave(pen: Pen, layers: Layers) {
+  pen.draw_image(layers.cave, 0, 0, world_width, world_height)
+}
+
+pub fn draw(pen: Pen, glacier: Glacier, layers: Layers) {
+  draw_water(pen, glacier)
+  ice = shape_of(glacier, cell => cell.ice > 0)
+  trace(pen, "rgb(8 16 44 / 0.25)", 9.0, ice)
+  pen.save()
+  pen.clip(ice)
+  pen.draw_image(layers.frost, 0, 0, world_width, world_height)
+  refrozen = shape_of(glacier, cell => cell.ice > 0 and cell.has_refrozen)
+  pen.fill_style = "rgb(96 226 208 / 0.62)"
+  pen.fill(refrozen)
+  trace(pen, "rgb(226 255 250 / 0.6)", 1.5, refrozen)
+  trace(pen, "rgb(255 255 255 / 0.22)", 12.0, ice)
+  pen.restore()
+  trace(pen, "rgb(240 252 255 / 0.9)", 1.8, ice)
+}
+
+fn draw_water(pen: Pen, glacier: Glacier) {
+  pen.begin_path()
+  for id, cell in glacier.cells {
+    if cell.water > 0 and not cell.is_solid() { add_water(pen, glacier, id) }
+  }
+
+  pen.fill_style = "rgb(56 189 222 / 0.55)"
+  pen.fill()
+}
+
+// Water that's resting on something lies flat, and reaches a little way under the smoothed edge of
+// the ice. Water that's falling is a narrow streak.
+fn add_water(pen: Pen, glacier: Glacier, id: CellId) {
+  at = grid.center(id).pixels()
+  half = cell_pixels / 2.0
+  depth = cell_pixels * F64(glacier.cells[id].water) / F64(capacity)
+  if glacier.cells.get(id + columns) is some(below) and below.room() > capacity / 4 {
+    pen.rect(at.x - depth / 2.0 - 0.5, at.y - half, depth + 1.0, cell_pixels)
+  } else {
+    pen.rect(at.x - half - 2.0, at.y + half - depth, cell_pixels + 4.0, depth + 2.0)
+  }
+}
+
+// The cold stays where it is even when the ice has gone, so this is drawn over both.
+pub fn draw_cold_pocket(pen: Pen, pocket: Circle, seconds: F64) {
+  pen.save()
+  pen.translate(pocket.middle.x, pocket.middle.y)
+  haze = pen.create_radial_gradient(0, 0, pocket.radius * 0.3, 0, 0, pocket.radius)
+  haze.add_color_stop(0, "rgb(62 36 170 / 0.6)")
+  haze.add_color_stop(1, "rgb(84 70 210 / 0)")
+  pen.fill_style = haze
+  pen.fill_rect(-pocket.radius, -pocket.radius, 2.0 * pocket.radius, 2.0 * pocket.radius)
+  pen.rotate(seconds * 0.15 + pocket.radius)
+  for _ in 0..6 {
+    stroke(
+      pen,
+      "rgb(226 222 255 / 0.7)",
+      1.5,
+      "M0 3V30 M-7 19L0 12L7 19 M-4 26L0 22L4 26 M24 42h0.1",
+    )
+    pen.rotate(tau / 6.0)
+  }
+
+  pen.restore()
+}

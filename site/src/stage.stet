@@ -1,0 +1,33 @@
+// The canvas, and the loop that keeps it moving.
+import browser
+import ./game
+import ./picture/scene
+
+pub view Stage() {
+  <canvas
+    id="stage"
+    role="img"
+    aria-label="A cow beside a glacier, in which a god lies asleep"
+    on.mount={await animate(element)}
+  ></canvas>
+}
+
+fn animate(canvas: HTMLCanvasElement) {
+  pen = canvas.get_context("2d") else return
+  loop {
+    now = await Window.next_frame()
+    match_screen(canvas)
+    scene.draw(pen, game.saga, game.layers, now / 1000.0)
+  }
+}
+
+// Gives the canvas as many pixels as it covers. More than two to a CSS pixel would only cost time.
+fn match_screen(canvas: HTMLCanvasElement) {
+  density = min(window.device_pixel_ratio, 2.0)
+  width = (F64(canvas.client_width) * density).to_int_clamped(1)
+  height = (F64(canvas.client_height) * density).to_int_clamped(1)
+  if canvas.width != width or canvas.height != height {
+    canvas.width = width
+    canvas.height = height
+  }
+}
