@@ -1,7 +1,8 @@
+import ./controls
 import ./stage { Stage }
 
 view Page() {
-  <main class="dark">
+  <main class="dark" on.keydown={controls.key_down(event)} on.keyup={controls.key_up(event)}>
     <Stage/>
   </main>
 }

@@ -1,4 +1,4 @@
-import test_tabs { BrowserTab, TestColor, css }
+import test_tabs { BrowserTab, TestColor, css, open_tab, wait }
 
 pub fn stage() -> Text { css("#stage") }
 
@@ -12,4 +12,26 @@ pub fn on_screen(tab: BrowserTab, x: F64, y: F64) -> (F64, F64) {
 pub fn color_at(tab: BrowserTab, x: F64, y: F64) -> TestColor {
   (left, top) = on_screen(tab, x, y)
   tab.color_at(stage(), left, top)
+}
+
+pub fn point_at(tab: BrowserTab, x: F64, y: F64) {
+  (left, top) = on_screen(tab, x, y)
+  tab.point_at(stage(), left, top)
+}
+
+pub fn hold_at(tab: BrowserTab, x: F64, y: F64) {
+  point_at(tab, x, y)
+  tab.pointer_down()
+}
+
+pub fn is_pink(color: TestColor) -> Bool {
+  color.r > 170 and color.r > color.g + 40 and color.b > color.g + 10
+}
+
+// A low frame rate makes a test quicker, and the rules run at their own rate anyway.
+pub fn open_game() -> BrowserTab {
+  tab = open_tab("/")
+  tab.set_frame_rate(5)
+  wait(400ms)
+  tab
 }

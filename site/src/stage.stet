@@ -1,5 +1,6 @@
 // The canvas, and the loop that keeps it moving.
 import browser
+import ./controls
 import ./game
 import ./picture/scene
 
@@ -8,14 +9,24 @@ pub view Stage() {
     id="stage"
     role="img"
     aria-label="A cow beside a glacier, in which a god lies asleep"
+    on.pointerdown={controls.pointer_down(event)}
+    on.pointermove={controls.pointer_move(event)}
+    on.pointerup={controls.pointer_up(event)}
+    on.pointercancel={controls.pointer_up(event)}
+    on.contextmenu={event.prevent_default()}
     on.mount={await animate(element)}
   ></canvas>
 }
 
 fn animate(canvas: HTMLCanvasElement) {
   pen = canvas.get_context("2d") else return
+  var last_frame = await Window.next_frame()
   loop {
     now = await Window.next_frame()
+
+    // A hidden tab gets no frames, so a long gap counts as a short one.
+    game.advance(min(now - last_frame, 250.0) / 1000.0)
+    last_frame = now
     match_screen(canvas)
     scene.draw(pen, game.saga, game.layers, now / 1000.0)
   }

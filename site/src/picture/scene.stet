@@ -2,6 +2,7 @@
 import browser
 import ../rules/saga { Saga }
 import ./camera { Camera }
+import ./tongue_picture
 import ./ice { Layers }
 import ./brush { Pen }
 
@@ -16,4 +17,5 @@ pub fn draw(pen: Pen, saga: Saga, layers: Layers, seconds: F64) {
   ice.draw_cave(pen, layers)
   ice.draw(pen, saga.world.glacier, layers)
   for pocket in layers.cold_pockets { ice.draw_cold_pocket(pen, pocket, seconds) }
+  tongue_picture.draw(pen, saga.world, seconds)
 }
