@@ -1,5 +1,5 @@
 import test_tabs { open_tab, wait }
-import ./helpers { color_at }
+import ./helpers { color_at, hold_at, open_game }
 import ./rules/terrain { Terrain }
 
 with test_tabs
@@ -16,4 +16,15 @@ test "hollows and cold pockets are drawn where the rules have them" {
     color = color_at(tab, pocket.middle.x, pocket.middle.y)
     expect color.g < 140 and color.b > 160
   }
+}
+
+test "the sun waits for the first lick, and then crosses the sky" {
+  tab = open_game()
+  wait(5s)
+  expect color_at(tab, 660.0, 140.0).r < 150
+  hold_at(tab, 400.0, 220.0)
+  wait(500ms)
+  tab.pointer_up()
+  wait(22s)
+  expect color_at(tab, 660.0, 140.0).r > 250
 }
