@@ -28,3 +28,14 @@ test "the sun waits for the first lick, and then crosses the sky" {
   wait(22s)
   expect color_at(tab, 660.0, 140.0).r > 250
 }
+
+test "the god's golden hair shows only once it has been licked" {
+  tab = open_game()
+  expect color_at(tab, 280.0, 365.0).r < 140
+  hold_at(tab, 290.0, 470.0)
+  wait(4s)
+  tab.pointer_up()
+  wait(2s)
+  hair = color_at(tab, 280.0, 365.0)
+  expect hair.r > 190 and hair.b < 130
+}

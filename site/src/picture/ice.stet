@@ -5,6 +5,7 @@ import ../rules/glacier { Cell, Glacier, capacity }
 import ../rules/grid { CellId, Vector, columns, vector }
 import ../rules/terrain { Circle }
 import ./camera { world_height, world_width }
+import ./god_picture
 import ./outline { cell_pixels, outlines }
 import ./brush { Pen, disc, jitter, offscreen, polygons, shading, stroke, trace }
 
@@ -36,6 +37,8 @@ fn paint_cave(glacier: Glacier) -> HTMLCanvasElement {
   pen.fill_style = shading(pen, 250.0, world_height, ["#1d3557", "#12203f", "#0b1229"])
   pen.fill_rect(0, 0, world_width, world_height)
   paint_facets(pen, 0.035)
+  god_picture.lay_down(pen)
+  god_picture.draw(pen, false)
   pen.canvas
 }
 
@@ -44,8 +47,22 @@ fn paint_frost(glacier: Glacier) -> HTMLCanvasElement {
   pen.fill_style = shading(pen, 240.0, world_height, ["#bfe9f2", "#79c0dc", "#4a93c0", "#2b5f97"])
   pen.fill_rect(0, 0, world_width, world_height)
   paint_facets(pen, 0.13)
+  paint_shadow_of_god(pen)
   paint_salt(pen, glacier)
   pen.canvas
+}
+
+// Through the ice he's dim and colorless, so it's plain where he is, and that he isn't showing yet.
+fn paint_shadow_of_god(pen: Pen) {
+  shadow = new_layer()
+  god_picture.lay_down(shadow)
+  god_picture.draw(shadow, false)
+  shadow.global_composite_operation = :source_atop
+  shadow.fill_style = "rgb(10 56 120 / 0.68)"
+  shadow.fill_rect(-world_width, -world_height, 2.0 * world_width, 2.0 * world_height)
+  pen.global_alpha = 0.45
+  pen.draw_image(shadow.canvas, 0, 0, world_width, world_height)
+  pen.global_alpha = 1
 }
 
 // Covers the world with uneven triangles, each of which catches a different amount of light.
