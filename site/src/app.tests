@@ -25,7 +25,7 @@ test "the sun waits for the first lick, and then crosses the sky" {
   hold_at(tab, 400.0, 220.0)
   wait(500ms)
   tab.pointer_up()
-  wait(22s)
+  wait(19.5s)
   expect color_at(tab, 660.0, 140.0).r > 250
 }
 

@@ -74,6 +74,8 @@ fn find_patches() -> List<Patch> {
   found
 }
 
+pub fn lies_behind(cell: CellId) -> Bool { patches.any(patch => patch.cell == cell) }
+
 // How much of him has no ice in front of it, rounded down. He shows through water.
 pub fn percent_showing(glacier: Glacier) -> Int { percent_bare(patches, glacier) }
 

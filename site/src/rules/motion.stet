@@ -20,8 +20,8 @@ pub fn reach(edit tongue: Tongue, target: Point, glacier: Glacier) {
   way = target.pixels() - tip.pixels()
   direction = way.normalize() else return
 
-  // The tongue can't fold back on itself, so it backs toward a target that's behind it.
-  if direction.dot(heading(tongue)) < -0.45 {
+  // The tongue can't fold over or cross itself, so it backs up where it would have to.
+  if direction.dot(heading(tongue)) < -0.45 or is_body_nearer(tongue, target) {
     if way.length() > withdrawing_speed { withdraw(edit tongue, glacier) }
     return
   }
@@ -32,6 +32,11 @@ pub fn reach(edit tongue: Tongue, target: Point, glacier: Glacier) {
     if not tongue.is_home() and tongue.shift(tongue.beads.size - 1, place, glacier) { return }
     if tongue.extend(place, glacier) { return }
   }
+}
+
+fn is_body_nearer(tongue: Tongue, target: Point) -> Bool {
+  from_tip = (target.pixels() - tongue.tip().pixels()).length()
+  tongue.beads.any(place => (target.pixels() - place.pixels()).length() < from_tip - 16.0)
 }
 
 // The way that the tip points, or zero while the tongue is home.

@@ -52,3 +52,8 @@ test "ice that has refrozen across the way home slows the return" {
   expect ticks_to_come_home(open_air()) < 60
   expect ticks_to_come_home(plugged) > 3 * ticks_to_come_home(open_air())
 }
+
+test "the tip backs out of a curl, to get to a target on the far side of its own body" {
+  tongue = led_through([(4000, 1000), (4000, 1600), (2500, 2200), (2500, 300)])
+  expect tongue.tip() == Point { x: 2500, y: 300 }
+}

@@ -4,11 +4,11 @@ import ./god
 import ./world { Intent, World, ticks_per_second }
 
 pub const last_day = 3
-pub const day_ticks = 45 * ticks_per_second
+pub const day_ticks = 40 * ticks_per_second
 pub const dusk_ticks = 2 * ticks_per_second
 
 // This is long enough for a stuck tongue to come home, and for the pools to freeze.
-const night_ticks = 25 * ticks_per_second
+const night_ticks = 30 * ticks_per_second
 
 // The god wakes as soon as this much of him is showing.
 pub const waking_percent = 90

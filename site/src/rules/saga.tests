@@ -1,16 +1,17 @@
 import ./flesh
 import ./grid { Point }
+import ./player { Player }
 import ./terrain { Terrain }
 
 fn new_saga(number: terrain.GlacierNumber) -> Saga { Saga(Terrain(number).world()) }
 
 const at_his_face = Intent.reach(Point { x: 3400, y: 4100 })
 
-test "the day waits for the first lick, and then lasts 45 seconds" {
+test "the day waits for the first lick, and then lasts 40 seconds" {
   var saga = new_saga(1)
   for _ in 0..100 { saga.tick(:pull_back) }
   expect saga.phase == :dawn
-  for _ in 0..2700 { saga.tick(at_his_face) }
+  for _ in 0..2400 { saga.tick(at_his_face) }
   expect saga.phase == :daylight(1) and saga.portraits.is_empty()
   saga.tick(at_his_face)
   expect saga.portraits.map(it => it.percent) == [god.percent_showing(saga.world.glacier)]
@@ -27,7 +28,9 @@ test "a night frees a stuck tongue and freezes the pools, and can't be slept twi
   saga.sleep()
   expect saga.day == 2 and saga.phase == :dawn
   expect saga.world.tongue.is_home() and saga.world.flesh.coldest() == flesh.blood_heat
-  expect saga.world.glacier.cells.all(cell => cell.water < 12)
+
+  // A film of 11 units is too thin to freeze, and a ripple can add one to it for a tick.
+  expect saga.world.glacier.cells.all(cell => cell.water <= 12)
 }
 
 test "there are three days and no more" {
@@ -40,4 +43,29 @@ test "there are three days and no more" {
 
   expect saga.is_over() and not saga.is_god_awake()
   expect saga.portraits.map(it => (it.day, it.percent)) == [(1, 0), (2, 0), (3, 0)]
+}
+
+fn played(number: terrain.GlacierNumber, take player: Player, days: Int) -> Saga {
+  var saga = new_saga(number)
+  for _ in 0..days {
+    saga.sleep()
+    while saga.phase != :night { saga.tick(player.decide(saga.world)) }
+  }
+
+  saga
+}
+
+test "a player who drains the meltwater can free the god from each of the first glaciers" {
+  set_time_limit(120s)
+  for number in 1..=6 {
+    saga = played(number, Player { drains: Terrain(number).hollows }, 3)
+    expect saga.is_god_awake() and saga.is_over()
+    expect saga.portraits.count(portrait => portrait.percent >= 90) == 1
+  }
+}
+
+test "pulling back in time uncovers more than getting stuck does" {
+  careful = played(1, Player {}, 1).portraits[0]
+  reckless = played(1, Player { heeds_blue: false }, 1).portraits[0]
+  expect careful.percent > reckless.percent + 10
 }

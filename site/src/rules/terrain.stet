@@ -2,7 +2,8 @@
 import random
 import extra/perlin { Noise }
 import ./glacier { Cell, Chill, Glacier, rime_units }
-import ./grid { Point, Vector, vector }
+import ./god
+import ./grid { CellId, Point, Vector, vector }
 import ./world { World }
 
 pub type GlacierNumber = Int where 1 <= it <= 9999
@@ -21,18 +22,18 @@ pub type Terrain {
 
 // Each glacier moves these about a little. They leave a warm way to his hair, to learn on.
 const pocket_sites = [
-  (470.0, 340.0), (690.0, 390.0), (300.0, 560.0), (560.0, 520.0), (790.0, 570.0),
+  (470.0, 340.0), (690.0, 390.0), (345.0, 535.0), (560.0, 520.0), (790.0, 570.0),
 ]
 
-const hollow_sites = [(410.0, 645.0), (650.0, 690.0)]
+const hollow_sites = [(240.0, 565.0), (440.0, 625.0), (640.0, 672.0)]
 
 pub fn Terrain.new(number: GlacierNumber) -> Terrain {
   var rng = random.new(number)
   Terrain {
     cold_pockets: scatter(pocket_sites, 38.0, edit rng),
-    hollows: scatter(hollow_sites, 14.0, edit rng),
-    veins: Noise { grid_spacing: 330.0, seed: rng.next(), octaves: 2, gain: 0.3 },
-    roughness: Noise { grid_spacing: 90.0, seed: rng.next(), octaves: 2 },
+    hollows: scatter(hollow_sites, 8.0, edit rng),
+    veins: Noise { grid_spacing: 400.0, seed: rng.next(), octaves: 2, gain: 0.2 },
+    roughness: Noise { grid_spacing: 130.0, seed: rng.next(), octaves: 2 },
   }
 }
 
@@ -47,29 +48,39 @@ fn scatter(sites: [(F64, F64)], spread: F64, edit rng: random.Rng) -> List<Circl
 }
 
 pub fn Terrain.world(self) -> World {
-  World(Glacier(id => @cell_at(grid.center(id).pixels())), mouth)
-    else panic("the mouth is above the ice")
+  World(Glacier(id => @cell_at(id)), mouth) else panic("the mouth is above the ice")
 }
 
-fn Terrain.cell_at(self, at: Vector) -> Cell {
+fn Terrain.cell_at(self, id: CellId) -> Cell {
+  at = grid.center(id).pixels()
   bump = @roughness.sample(at.x, at.y)
   if at.y < 256.0 + 9.0 * bump { return Cell {} }
   if is_rock(at, bump) { return Cell { ground: :rock } }
 
   chill = @chill_at(at)
-  if @hollows.any(hollow => is_in_hollow(at, hollow, bump)) { return Cell { chill } }
-  is_salty = @veins.sample(at.x, at.y).abs() < 0.085
-  Cell { ice: rime_units, chill, ground: if is_salty { :salt } else { :plain } }
+  if @hollows.any(hollow => is_in_hollow(at, hollow, bump)) and not god.lies_behind(id) {
+    return Cell { chill }
+  }
+
+  Cell { ice: rime_units, chill, ground: if @is_salty(at) { :salt } else { :plain } }
+}
+
+// Veins follow the lines where the noise is zero. Allowing for its slope keeps them an even width,
+// which is a little more than the tongue's.
+fn Terrain.is_salty(self, at: Vector) -> Bool {
+  here = @veins.sample(at.x, at.y)
+  slope = vector(@veins.sample(at.x + 1.0, at.y) - here, @veins.sample(at.x, at.y + 1.0) - here)
+  here.abs() < 15.0 * slope.length()
 }
 
 // The ice lies in a bowl of rock, with steep sides and a flat floor.
 fn is_rock(at: Vector, bump: F64) -> Bool {
-  ((at.x - 490.0) / 440.0).powi(4) + ((at.y - 250.0) / 515.0).powi(6) > 1.0 + 0.2 * bump
+  ((at.x - 490.0) / 440.0).powi(4) + ((at.y - 250.0) / 515.0).powi(6) > 1.0 + 0.1 * bump
 }
 
 // A hollow is wider than it's high.
 fn is_in_hollow(at: Vector, hollow: Circle, bump: F64) -> Bool {
-  (at - hollow.middle).times(vector(0.85, 1.8)).length() < hollow.radius * (1.0 + 0.3 * bump)
+  (at - hollow.middle).times(vector(0.9, 1.7)).length() < hollow.radius * (1.0 + 0.2 * bump)
 }
 
 fn Terrain.chill_at(self, at: Vector) -> Chill {

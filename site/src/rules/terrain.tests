@@ -12,3 +12,8 @@ test "a number always gives the same glacier, and the next gives another" {
   expect Terrain(7).world().glacier.cells == Terrain(7).world().glacier.cells
   expect Terrain(7).world().glacier.cells != Terrain(8).world().glacier.cells
 }
+
+test "a hollow that reaches the god leaves him covered" {
+  cells = Terrain(6).world().glacier.cells
+  expect god.patches.all(patch => cells[patch.cell].ice > 0)
+}

@@ -11,10 +11,10 @@ import ./tongue { Tongue }
 pub const ticks_per_second = 60
 
 // The tip melts the ice that's this near to it.
-pub const lick_radius = 290
+pub const lick_radius = 320
 
 // The cow's breath takes this long to pass each bead of a stuck tongue.
-const breath_ticks_per_bead = 8
+const breath_ticks_per_bead = 14
 
 // What the player is asking of the tongue.
 pub type Intent = reach(Point) | pull_back
@@ -86,10 +86,13 @@ fn World.next_breath(self) -> Size? {
   }
 }
 
-table melting_rate(ground: Ground) -> Units {
-  :plain => 1
-  :salt  => 6
-  :rock  => 0
+// How many units a lick melts in a tick. Refrozen ice has over three times as many, so it's
+// slowest.
+table melting_rate(ground: Ground, has_refrozen: Bool) -> Units {
+  :plain | false => 1
+  :plain | true  => 2
+  :salt  | _     => 6
+  :rock  | _     => 0
 }
 
 // Melts the ice around the tip, and returns the cells that had some.
@@ -98,16 +101,20 @@ fn lick(edit glacier: Glacier, tip: Point) -> List<CellId> {
   claim glacier.is_as_open_as(old glacier)
 
   icy = grid.cells_within(lick_radius, tip).filter(id => glacier.cells[id].ice > 0)
-  for id in icy { glacier.melt(id, melting_rate(glacier.cells[id].ground)) }
+  for id in icy {
+    glacier.melt(id, melting_rate(glacier.cells[id].ground, glacier.cells[id].has_refrozen))
+  }
+
   icy
 }
 
-// New ice closes in right up to the tongue, but leaves the cells that it's lying in.
+// New ice closes in right up to the tongue's body, but leaves the cells that it's lying in.
 fn refreeze(edit glacier: Glacier, tongue: Tongue, tick: Size) {
   claim glacier.units() == old glacier.units()
   claim if tongue.is_clear_of(old glacier) { tongue.is_clear_of(glacier) }
 
   for id in meltwater.due_to_freeze(glacier, tick) {
-    if not tongue.overlaps(id) { glacier.freeze(id) }
+    is_by_the_tip = grid.center(id).is_within(lick_radius, tongue.tip())
+    if not is_by_the_tip and not tongue.overlaps(id) { glacier.freeze(id) }
   }
 }
