@@ -1,7 +1,107 @@
 @import "stet/look";
 
-@palette { color: #f2789a; gray: cool }
+@palette { color: #e9b44c; gray: cool }
 
-body { margin: 0; background: #0a0c1e; }
-main { height: 100dvh; }
-#stage { display: block; width: 100%; height: 100%; touch-action: none; cursor: crosshair; }
+:root {
+  --font-heading: "Iowan Old Style", "Palatino Linotype", Palatino, Georgia, serif;
+  --night: #0a0c22;
+  --cream: #f8f1e4;
+  --mist: #b4bde0;
+  --gold: #ffd166;
+}
+
+/* The picture fills the window. The header lies over its sky, and the advice over its bedrock. */
+main {
+  display: grid;
+  grid-template: "stage" minmax(0, 1fr) "footer" auto / minmax(0, 1fr);
+  height: 100dvh;
+  background: var(--night);
+  color: var(--cream);
+  font-variant-numeric: tabular-nums;
+  -webkit-user-select: none;
+  user-select: none;
+}
+
+#stage { grid-area: stage; width: 100%; height: 100%; touch-action: none; cursor: crosshair; }
+
+main > header {
+  grid-area: stage;
+  place-self: start end;
+  z-index: 1;
+  width: min(48vw, 31rem);
+  margin: 2vh max(2vw, 50vw - 72vh) 0 0;
+  pointer-events: none;
+}
+
+h1 { margin: 0 0 0.3em; font-size: clamp(1.1rem, 4.6vmin, 2.4rem); font-weight: 500; }
+
+.gauges { display: grid; grid-template-columns: repeat(3, 1fr); gap: 1rem; margin: 0; }
+.gauge dt { color: var(--mist); font-size: 0.8rem; white-space: nowrap; }
+.gauge dd { margin: 0; font-size: 1.25rem; font-weight: 600; line-height: 1.3; }
+.gauge.daylight { --bar: #ffb37a; }
+.gauge.showing { --bar: var(--gold); }
+.gauge.warmth { --bar: #fa5c7a; }
+.gauge.blue { --bar: #4a84ff; color: #9cc2ff; }
+.bar { display: block; height: 5px; border-radius: 3px; overflow: hidden; background: #ffffff26; }
+.bar span { display: block; height: 100%; background: var(--bar); }
+
+.advice {
+  grid-area: stage;
+  place-self: end center;
+  margin: 0;
+  padding: 0.2em 1em;
+  border-radius: 1em;
+  background: #0a0c22d9;
+  font: italic clamp(0.9rem, 2.6vmin, 1.25rem) / 1.3 var(--font-heading);
+  text-align: center;
+  pointer-events: none;
+}
+
+main > footer {
+  grid-area: footer;
+  display: flex;
+  flex-wrap: wrap;
+  align-items: center;
+  justify-content: space-between;
+  gap: 0.25rem 1rem;
+  padding: 0.4rem 1rem;
+  color: var(--mist);
+  font-size: 0.8rem;
+}
+
+.legend { display: flex; flex-wrap: wrap; gap: 0.25rem 1rem; margin: 0; padding: 0; list-style: none; }
+.legend li { margin: 0; }
+.legend b { color: var(--cream); font-weight: 600; }
+.legend li::before {
+  content: "";
+  display: inline-block;
+  width: 1em;
+  height: 1em;
+  margin-right: 0.4em;
+  border: 1px solid #ffffff99;
+  border-radius: 50%;
+  background: var(--swatch);
+  vertical-align: -0.15em;
+}
+.salt { --swatch: #f5e6c4; }
+.cold { --swatch: #6254c8; }
+.hollow { --swatch: #12203f; }
+.refrozen { --swatch: #60d2d0; }
+
+/* Its width is fixed, so that changing digits can't rewrap the footer and resize the picture. */
+.water-count { width: 17rem; margin: 0; white-space: nowrap; }
+
+/* A tall window has room for everything to stand clear of the picture. */
+@media (orientation: portrait) {
+  main { grid-template: "header" auto "stage" minmax(0, 1fr) "advice" 3.4rem "footer" auto / minmax(0, 1fr); }
+  main > header { grid-area: header; place-self: stretch; width: auto; margin: 1rem 1rem 0.25rem; }
+  h1 { font-size: 1.8rem; }
+  .advice { grid-area: advice; align-self: center; font-size: 1.1rem; }
+  main > footer, .legend { justify-content: center; text-align: center; }
+}
+
+@media (max-height: 560px) and (orientation: landscape) {
+  .gauge dt, main > footer { font-size: 0.7rem; }
+  .gauge dd { font-size: 0.9rem; }
+  .water-count { display: none; }
+}

@@ -1,8 +1,21 @@
+// A game in which a cow licks a god out of the ice. README.md says how the files fit together.
 import ./controls
+import ./game
+import ./gauges { Gauges, Legend, WaterCount }
 import ./stage { Stage }
+import ./words
 
 view Page() {
   <main class="dark" on.keydown={controls.key_down(event)} on.keyup={controls.key_up(event)}>
+    <header>
+      <h1>"The Cow Licks the Ice"</h1>
+      <Gauges/>
+    </header>
     <Stage/>
+    <p class="advice" role="status">{words.advice(game.saga)}</p>
+    <footer>
+      <Legend/>
+      <WaterCount/>
+    </footer>
   </main>
 }

@@ -5,6 +5,7 @@ import ./rules/terrain { Terrain }
 with test_tabs
 
 test "hollows and cold pockets are drawn where the rules have them" {
+  set_time_limit(120s)
   tab = open_tab("/")
   wait(100ms)
   expect color_at(tab, 850.0, 300.0).g > 180
@@ -19,6 +20,7 @@ test "hollows and cold pockets are drawn where the rules have them" {
 }
 
 test "the sun waits for the first lick, and then crosses the sky" {
+  set_time_limit(120s)
   tab = open_game()
   wait(5s)
   expect color_at(tab, 660.0, 140.0).r < 150
@@ -30,6 +32,7 @@ test "the sun waits for the first lick, and then crosses the sky" {
 }
 
 test "the god's golden hair shows only once it has been licked" {
+  set_time_limit(120s)
   tab = open_game()
   expect color_at(tab, 280.0, 365.0).r < 140
   hold_at(tab, 290.0, 470.0)

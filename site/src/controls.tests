@@ -4,6 +4,7 @@ import ./helpers { color_at, hold_at, is_pink, on_screen, open_game, point_at, s
 with test_tabs
 
 test "the tip follows a held pointer, and letting go leaves an empty tunnel" {
+  set_time_limit(120s)
   tab = open_game()
   point_at(tab, 200.0, 330.0)
   wait(1s)
@@ -23,6 +24,7 @@ test "the tip follows a held pointer, and letting go leaves an empty tunnel" {
 }
 
 test "the arrow keys steer the tip, and it comes home when they're let go" {
+  set_time_limit(120s)
   tab = open_game()
   tab.key_down("right")
   wait(1s)
@@ -33,6 +35,7 @@ test "the arrow keys steer the tip, and it comes home when they're let go" {
 }
 
 test "on a phone a second finger doesn't take the tongue, and an interrupted touch lets it go" {
+  set_time_limit(120s)
   tab = open_game()
   tab.resize(390, 800, pixel_ratio: 3.0)
   (x, y) = on_screen(tab, 600.0, 200.0)

@@ -1,0 +1,60 @@
+// The figures and the key that surround the picture.
+import ./game
+import ./rules/flesh { blood_heat, blue_point, degree }
+import ./rules/god
+import ./rules/saga { day_ticks, waking_percent }
+import ./rules/world { ticks_per_second }
+import ./words
+
+pub view Gauges() {
+  live ticks_left = game.saga.daylight_ticks_left()
+  live showing = god.percent_showing(game.saga.world.glacier)
+  live coldest = game.saga.world.flesh.coldest()
+
+  <dl class="gauges">
+    <Gauge
+      kind="daylight"
+      label={words.day_name(game.saga.day)}
+      reading="{@ticks_left.ceil_div(ticks_per_second)} s"
+      percent={100 * @ticks_left / day_ticks}
+    />
+    <Gauge
+      kind="showing"
+      label="Búri wakes at {waking_percent}%"
+      reading="{@showing}%"
+      percent={@showing}
+    />
+    // This is rounded up, so that it reads 0 only when the tongue is stuck.
+    <Gauge
+      kind={if @coldest <= blue_point { "warmth blue" } else { "warmth" }}
+      label="Coldest stretch"
+      reading="{@coldest.ceil_div(degree)} °C"
+      percent={100 * @coldest / blood_heat}
+    />
+  </dl>
+}
+
+pub view Gauge(kind: Literal, label: Str, reading: Str, percent: Int) {
+  <div class="gauge {kind}">
+    <dt>{label}</dt>
+    <dd>{reading}<span class="bar"><span style.width="{percent}%"></span></span></dd>
+  </div>
+}
+
+pub view Legend() {
+  <ul class="legend">
+    <li class="salt"><b>"Salt"</b>" gives way fast"</li>
+    <li class="cold"><b>"Cold pockets"</b>" drain warmth"</li>
+    <li class="hollow"><b>"Hollows"</b>" take meltwater"</li>
+    <li class="refrozen"><b>"Refrozen ice"</b>" is slow"</li>
+  </ul>
+}
+
+pub view WaterCount() {
+  live ice = game.saga.world.glacier.cells.sum(cell => Int(cell.ice))
+  live water = game.saga.world.glacier.cells.sum(cell => Int(cell.water))
+
+  <p class="water-count">
+    "{@ice.with_commas()} ice + {@water.with_commas()} water = {(@ice + @water).with_commas()} units"
+  </p>
+}

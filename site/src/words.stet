@@ -1,0 +1,42 @@
+// What the page says about the state of the game.
+import ./rules/flesh { blue_point }
+import ./rules/heat
+import ./rules/saga { Day, Saga }
+import ./rules/world { World }
+
+pub table day_name(day: Day) -> Str {
+  1    => "The first day"
+  2    => "The second day"
+  else => "The third day"
+}
+
+pub fn advice(saga: Saga) -> Str {
+  match saga.phase {
+    :dawn => "Press and hold in the ice to lick. Let go to pull back."
+    :daylight(_) => advice_on_licking(saga.world)
+    :dusk(_) | :night => if saga.is_god_awake() { "He wakes!" } else { "The sun has set." }
+  }
+}
+
+fn advice_on_licking(world: World) -> Str {
+  beads = world.tongue.beads
+  if world.flesh.is_stuck() {
+    return "Frozen fast! She has to breathe it free, and the day runs on."
+  }
+
+  if world.is_breathing() { return "Free again. Next time, let go when it turns blue." }
+  if world.tongue.is_home() {
+    return "Her mouth warms her tongue. Press and hold to lick again."
+  }
+
+  if world.flesh.coldest() <= blue_point { return "It's turning blue. Let go!" }
+  if beads.any(place => heat.is_gripped(place, world.glacier)) {
+    return "Meltwater has refrozen against her tongue. It will be slow coming home."
+  }
+
+  if beads.any(place => world.glacier.cells[place.cell()].chill > 30) {
+    return "A cold pocket is draining her warmth."
+  }
+
+  "Follow the salt, and lick a drain down to a hollow for the meltwater."
+}
