@@ -91,11 +91,36 @@ main > footer {
 /* Its width is fixed, so that changing digits can't rewrap the footer and resize the picture. */
 .water-count { width: 17rem; margin: 0; white-space: nowrap; }
 
+dialog.evening {
+  display: flex;
+  align-items: center;
+  gap: 1rem 2rem;
+  width: fit-content;
+  max-width: 94vw;
+  padding: clamp(1rem, 4vmin, 2rem);
+  border: 1px solid #e9b44c55;
+  background: linear-gradient(#1b1c48, #101230);
+  --portrait-width: min(15vw, 30vh);
+}
+.portraits { display: flex; gap: 0.6rem; margin: 0; }
+.portraits figure { width: var(--portrait-width); margin: 0; text-align: center; }
+.portraits canvas, .unpainted div { display: block; width: 100%; height: auto; aspect-ratio: 1 / 2; }
+.portraits figcaption { margin-top: 0.4rem; color: var(--gold); font: 1.1rem var(--font-heading); }
+.unpainted div { border: 2px dashed #b4bde044; border-radius: 50% 50% 0 0 / 25% 25% 0 0; }
+.unpainted figcaption { color: var(--mist); }
+.account { display: grid; gap: 0.9rem; width: 22rem; max-width: 100%; }
+.account > * { margin: 0; }
+.account small { margin-bottom: -0.7rem; color: var(--mist); }
+.account h2 { font: 2.1rem / 1.1 var(--font-heading); }
+.parts { display: grid; grid-template-columns: repeat(5, 1fr); gap: 0.6rem; padding-bottom: 0.6rem; }
+.parts dd { font-size: 1rem; }
+
 /* A tall window has room for everything to stand clear of the picture. */
 @media (orientation: portrait) {
   main { grid-template: "header" auto "stage" minmax(0, 1fr) "advice" 3.4rem "footer" auto / minmax(0, 1fr); }
   main > header { grid-area: header; place-self: stretch; width: auto; margin: 1rem 1rem 0.25rem; }
   h1 { font-size: 1.8rem; }
+  dialog.evening { flex-direction: column; --portrait-width: min(26vw, 22vh); }
   .advice { grid-area: advice; align-self: center; font-size: 1.1rem; }
   main > footer, .legend { justify-content: center; text-align: center; }
 }

@@ -1,5 +1,6 @@
 // A game in which a cow licks a god out of the ice. README.md says how the files fit together.
 import ./controls
+import ./evening { Evening }
 import ./game
 import ./gauges { Gauges, Legend, WaterCount }
 import ./stage { Stage }
@@ -17,5 +18,8 @@ view Page() {
       <Legend/>
       <WaterCount/>
     </footer>
+    if game.saga.phase == :night and game.saga.portraits.last() is some(latest) {
+      <Evening latest={latest}/>
+    }
   </main>
 }

@@ -1,12 +1,13 @@
 // The game that's being played.
 import ./controls
-import ./rules/world { ticks_per_second }
 import ./picture/ice { Layers }
 import ./rules/saga { Saga }
-import ./rules/terrain { Terrain }
+import ./rules/terrain { GlacierNumber, Terrain }
+import ./rules/world { ticks_per_second }
 
-pub var saga = Saga(Terrain(1).world())
-pub var layers = Layers(@saga.world.glacier, Terrain(1).cold_pockets)
+pub var glacier_number: GlacierNumber = 1
+pub var saga = Saga(Terrain(@glacier_number).world())
+pub var layers = Layers(@saga.world.glacier, Terrain(@glacier_number).cold_pockets)
 
 // The rules run at a fixed rate, whatever the screen's. This is the part of a tick that's left
 // over.
@@ -18,4 +19,22 @@ pub fn advance(seconds: F64) {
     @saga.tick(controls.intent(@saga.world.tongue.tip()))
     @ticks_due -= 1.0
   }
+}
+
+// A key that was held at sunset may have been let go in the dialog, where the game doesn't hear it.
+pub fn begin_next_day() {
+  controls.let_go()
+  @saga.sleep()
+}
+
+pub fn start_over() {
+  controls.let_go()
+  terrain = Terrain(@glacier_number)
+  @saga = Saga(terrain.world())
+  @layers = Layers(@saga.world.glacier, terrain.cold_pockets)
+}
+
+pub fn start_next_glacier() {
+  @glacier_number = GlacierNumber.of(@glacier_number + 1) else 1
+  start_over()
 }

@@ -1,14 +1,13 @@
 // The figures and the key that surround the picture.
 import ./game
 import ./rules/flesh { blood_heat, blue_point, degree }
-import ./rules/god
 import ./rules/saga { day_ticks, waking_percent }
 import ./rules/world { ticks_per_second }
 import ./words
 
 pub view Gauges() {
   live ticks_left = game.saga.daylight_ticks_left()
-  live showing = god.percent_showing(game.saga.world.glacier)
+  live showing = game.saga.percent_showing()
   live coldest = game.saga.world.flesh.coldest()
 
   <dl class="gauges">

@@ -1,7 +1,7 @@
 // What the page says about the state of the game.
 import ./rules/flesh { blue_point }
 import ./rules/heat
-import ./rules/saga { Day, Saga }
+import ./rules/saga { Day, Portrait, Saga, last_day, waking_percent }
 import ./rules/world { World }
 
 pub table day_name(day: Day) -> Str {
@@ -40,3 +40,23 @@ fn advice_on_licking(world: World) -> Str {
 
   "Follow the salt, and lick a drain down to a hollow for the meltwater."
 }
+
+pub fn verdict(portrait: Portrait) -> Text {
+  if portrait.is_awake() {
+    return "He opens his eyes, and steps out of the ice a little damp. His grandson will be Odin."
+  }
+
+  needed = "He wakes when {waking_percent}% of him is showing."
+  if portrait.day == last_day {
+    return "{needed} Meltwater that has nowhere to go freezes over him again, so drain it early."
+  }
+
+  "{needed} Tonight the pools will freeze wherever they lie."
+}
+
+pub fn headline(portrait: Portrait) -> Text {
+  if portrait.is_awake() { return "Búri is free!" }
+  if portrait.day == last_day { "Búri sleeps on" } else { "{day_name(portrait.day)} ends" }
+}
+
+pub fn caption(portrait: Portrait) -> Text { "Day {portrait.day}: {portrait.percent}%" }

@@ -14,6 +14,12 @@ pub fn lay_down(pen: Pen) {
   pen.rotate(god.tilt)
 }
 
+// Moves the pen from his coordinates to the world's.
+pub fn stand_up(pen: Pen) {
+  pen.rotate(-god.tilt)
+  pen.translate(-god.crown.x, -god.crown.y)
+}
+
 pub fn draw(pen: Pen, is_awake: Bool) {
   draw_part(
     pen,

@@ -47,8 +47,8 @@ fn paint_frost(glacier: Glacier) -> HTMLCanvasElement {
   pen.fill_style = shading(pen, 240.0, world_height, ["#bfe9f2", "#79c0dc", "#4a93c0", "#2b5f97"])
   pen.fill_rect(0, 0, world_width, world_height)
   paint_facets(pen, 0.13)
-  paint_shadow_of_god(pen)
   paint_salt(pen, glacier)
+  paint_shadow_of_god(pen)
   pen.canvas
 }
 
@@ -58,9 +58,9 @@ fn paint_shadow_of_god(pen: Pen) {
   god_picture.lay_down(shadow)
   god_picture.draw(shadow, false)
   shadow.global_composite_operation = :source_atop
-  shadow.fill_style = "rgb(10 56 120 / 0.68)"
+  shadow.fill_style = "rgb(0 84 190 / 0.62)"
   shadow.fill_rect(-world_width, -world_height, 2.0 * world_width, 2.0 * world_height)
-  pen.global_alpha = 0.45
+  pen.global_alpha = 0.56
   pen.draw_image(shadow.canvas, 0, 0, world_width, world_height)
   pen.global_alpha = 1
 }
@@ -86,7 +86,7 @@ fn facet_corner(column: Int, row: Int) -> Vector {
 fn paint_salt(pen: Pen, glacier: Glacier) {
   veins = shape_of(glacier, cell => cell.ground == :salt)
   trace(pen, "rgb(255 244 214 / 0.22)", 7.0, veins)
-  pen.fill_style = "rgb(255 236 196 / 0.72)"
+  pen.fill_style = "rgb(255 246 226 / 0.62)"
   pen.fill(veins)
   for id, cell in glacier.cells {
     if cell.ground != :salt { continue }

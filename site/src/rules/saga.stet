@@ -39,6 +39,11 @@ pub fn Saga.is_god_awake(self) -> Bool { @portraits.any(portrait => portrait.is_
 
 pub fn Saga.is_over(self) -> Bool { @phase == :night and (@day == last_day or @is_god_awake()) }
 
+// Once a day has ended, this keeps to its portrait, though the pools go on freezing.
+pub fn Saga.percent_showing(self) -> Int {
+  @portraits.get(@day - 1)?.percent else god.percent_showing(@world.glacier)
+}
+
 pub fn Saga.daylight_ticks_left(self) -> Int {
   match @phase {
     :dawn => day_ticks

@@ -1,0 +1,63 @@
+// The portraits that are shown when a day ends.
+import browser
+import widgets/dialog
+import ./game
+import ./gauges { Gauge }
+import ./picture/portrait_picture
+import ./rules/god { Part }
+import ./rules/saga { Portrait, last_day }
+import ./words
+
+// Escape does nothing here, since there's no game to go back to until a button is pressed.
+pub view Evening(latest: Portrait) {
+  <dialog.AlertDialog class="evening" aria-label={words.headline(latest)} on.close={}>
+    <div class="portraits">
+      for portrait in game.saga.portraits { <Painting portrait={portrait}/> }
+      if not latest.is_awake() {
+        for day in latest.day + 1..=last_day {
+          <figure class="unpainted"><div></div><figcaption>"Day {day}"</figcaption></figure>
+        }
+      }
+    </div>
+    <div class="account">
+      <small>"Glacier {game.glacier_number}"</small>
+      <h2>{words.headline(latest)}</h2>
+      <p>{words.verdict(latest)}</p>
+      <dl class="parts">
+        for part in [Part.hair, :face, :beard, :body, :legs] {
+          percent = god.percent_of_part(part, latest.glacier)
+          <Gauge kind="showing" label={part.name} reading="{percent}%" percent={percent}/>
+        }
+      </dl>
+      <div class="row">
+        if not game.saga.is_over() {
+          <button class="primary" autofocus on.click={game.begin_next_day()}>
+            "Begin day {latest.day + 1}"
+          </button>
+        } else {
+          <button class="primary" autofocus on.click={game.start_next_glacier()}>
+            "Next glacier"
+          </button>
+          <button on.click={game.start_over()}>"Try this one again"</button>
+        }
+      </div>
+    </div>
+  </dialog.AlertDialog>
+}
+
+view Painting(portrait: Portrait) {
+  <figure>
+    <canvas
+      width={portrait_picture.width}
+      height={portrait_picture.height}
+      role="img"
+      aria-label="Búri after day {portrait.day}"
+      on.mount={
+        if element.get_context("2d") is some(pen) {
+          portrait_picture.draw(pen, portrait, game.layers)
+        }
+      }
+    ></canvas>
+    <figcaption>{words.caption(portrait)}</figcaption>
+  </figure>
+}

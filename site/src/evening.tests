@@ -1,0 +1,102 @@
+import test_tabs { BrowserTab, css, open_tab, role, wait }
+import ./helpers { hold_at, point_at }
+import ./rules/god { Part }
+import ./rules/player { Player }
+import ./rules/saga { Saga }
+import ./rules/terrain { Terrain }
+
+with test_tabs
+
+// Each frame is 15 ticks, and a small window is quicker to paint.
+fn open_slow_game() -> BrowserTab {
+  tab = open_tab("/")
+  tab.resize(720, 580)
+  tab.set_frame_rate(4)
+  wait(1s)
+  tab
+}
+
+// Makes the same moves on the page, by its pointer, as in a game that only the test can see.
+fn play_day(tab: BrowserTab, edit shadow: Saga, edit player: Player) {
+  var is_down = false
+  while shadow.phase != :night {
+    intent = player.decide(shadow.world)
+    if intent is :reach(target) { point_at(tab, target.pixels().x, target.pixels().y) }
+    if is_down != (intent is :reach(_)) {
+      is_down = not is_down
+      if is_down { tab.pointer_down() } else { tab.pointer_up() }
+    }
+
+    wait(250ms)
+    for _ in 0..15 { shadow.tick(intent) }
+  }
+
+  if is_down { tab.pointer_up() }
+}
+
+test "a good player frees the god, and each evening's figures are the rules' own" {
+  set_time_limit(10m)
+  tab = open_slow_game()
+  var shadow = Saga(Terrain(1).world()), player = Player { drains: Terrain(1).hollows }
+  loop {
+    play_day(tab, edit shadow, edit player)
+    wait(1s)
+    captions = shadow.portraits.map(it => "Day {it.day}: {it.percent}%")
+    expect tab.texts(css("figure:not(.unpainted)")) == captions
+    glacier = copy shadow.portraits[shadow.day - 1].glacier
+    parts = Part.all.map(part => "{part.name} {god.percent_of_part(part, glacier)}%")
+    expect tab.texts(css(".parts .gauge")).sorted() == parts.sorted()
+    if shadow.is_over() { break }
+    shadow.sleep()
+    tab.click("Begin day {shadow.day}")
+  }
+
+  expect tab.texts(css("h2")) == ["Búri is free!"]
+  expect tab.texts(css("header .showing dd")) == ["90%"]
+  tab.click("Try this one again")
+  expect tab.texts(css(".gauge dd")) == ["40 s", "0%", "38 °C"]
+}
+
+// The color of a place on the figure, in a day's portrait.
+fn painted(tab: BrowserTab, day: Int, x: F64, y: F64) -> test_tabs.TestColor {
+  painting = role(:img, "Búri after day {day}")
+  scale = tab.bounding_box(painting).width / 360.0
+  tab.color_at(painting, (180.0 + x) * scale, (66.0 + y) * scale)
+}
+
+test "three lazy days leave him asleep, and each portrait keeps its own day's ice" {
+  set_time_limit(10m)
+  tab = open_slow_game()
+  first_count = tab.texts(css(".water-count"))
+  tab.key_down("right")
+  wait(43s)
+  tab.key_up("right")
+  for _ in 0..3 { tab.press("escape") }
+  expect tab.texts(css("h2")) == ["The first day ends"]
+  expect tab.texts(css("figure")) == ["Day 1: 0%", "Day 2", "Day 3"]
+
+  // The key that was held at sunset doesn't start the next day.
+  tab.click("Begin day 2")
+  wait(2s)
+  expect tab.texts(css(".daylight")) == ["The second day 40 s"]
+  hold_at(tab, 290.0, 480.0)
+  wait(4s)
+  tab.pointer_up()
+  wait(39s)
+  expect painted(tab, 1, 14.0, 28.0).r < 150 and painted(tab, 2, 14.0, 28.0).r > 190
+  expect painted(tab, 2, 40.0, 400.0).r < 150
+
+  tab.click("Begin day 3")
+  tab.key_down("right")
+  wait(43s)
+  tab.key_up("right")
+  expect tab.texts(css("h2")) == ["Búri sleeps on"]
+  tab.resize(390, 800)
+  wait(1s)
+  expect not tab.overflows_horizontally(css("html, dialog"))
+
+  tab.click("Next glacier")
+  wait(2s)
+  expect tab.texts(css(".daylight")) == ["The first day 40 s"]
+  expect tab.texts(css(".water-count")) != first_count
+}
