@@ -31,7 +31,9 @@ main > header {
   width: min(48vw, 31rem);
   margin: 2vh max(2vw, 50vw - 72vh) 0 0;
   pointer-events: none;
+  transition: opacity 0.8s;
 }
+main > header.outshone { opacity: 0; }
 
 h1 { margin: 0 0 0.3em; font-size: clamp(1.1rem, 4.6vmin, 2.4rem); font-weight: 500; }
 

@@ -8,7 +8,7 @@ import ./words
 
 view Page() {
   <main class="dark" on.keydown={controls.key_down(event)} on.keyup={controls.key_up(event)}>
-    <header>
+    <header class.outshone={game.saga.is_god_awake() and game.saga.phase != :night}>
       <h1>"The Cow Licks the Ice"</h1>
       <Gauges/>
     </header>

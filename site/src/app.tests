@@ -23,12 +23,12 @@ test "the sun waits for the first lick, and then crosses the sky" {
   set_time_limit(120s)
   tab = open_game()
   wait(5s)
-  expect color_at(tab, 660.0, 140.0).r < 150
+  expect color_at(tab, 660.0, 164.0).r < 150
   hold_at(tab, 400.0, 220.0)
   wait(500ms)
   tab.pointer_up()
   wait(19.5s)
-  expect color_at(tab, 660.0, 140.0).r > 250
+  expect color_at(tab, 660.0, 164.0).r > 250
 }
 
 test "the god's golden hair shows only once it has been licked" {

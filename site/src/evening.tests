@@ -1,5 +1,5 @@
 import test_tabs { BrowserTab, css, open_tab, role, wait }
-import ./helpers { hold_at, point_at }
+import ./helpers { color_at, hold_at, point_at }
 import ./rules/god { Part }
 import ./rules/player { Player }
 import ./rules/saga { Saga }
@@ -53,6 +53,9 @@ test "a good player frees the god, and each evening's figures are the rules' own
 
   expect tab.texts(css("h2")) == ["Búri is free!"]
   expect tab.texts(css("header .showing dd")) == ["90%"]
+
+  // He's standing up, so his golden hair is against the sky.
+  expect color_at(tab, 560.0, 150.0).r > 240
   tab.click("Try this one again")
   expect tab.texts(css(".gauge dd")) == ["40 s", "0%", "38 °C"]
 }

@@ -20,7 +20,7 @@ pub fn stand_up(pen: Pen) {
   pen.translate(-god.crown.x, -god.crown.y)
 }
 
-pub fn draw(pen: Pen, is_awake: Bool) {
+pub fn draw(pen: Pen, is_awake: Bool = false) {
   draw_part(
     pen,
     :legs,

@@ -12,11 +12,25 @@ import ./brush { Pen, disc, jitter, offscreen, polygons, shading, stroke, trace 
 // What never changes in a glacier is painted once, at this many times the world's size.
 const sharpness = 2.0
 
-// `cave` is what lies behind the ice, and `frost` is the ice before any of it has melted.
-pub data Layers { cave: HTMLCanvasElement, frost: HTMLCanvasElement, cold_pockets: List<Circle> }
+// `cave` is what lies behind the ice, and `empty_cave` is the same once the god has left. `frost`
+// is the ice before any of it has melted.
+pub data Layers {
+  cave: HTMLCanvasElement,
+  empty_cave: HTMLCanvasElement,
+  frost: HTMLCanvasElement,
+  cold_pockets: List<Circle>,
+}
 
 pub fn Layers.new(glacier: Glacier, cold_pockets: [Circle]) -> Layers {
-  Layers { cave: paint_cave(glacier), frost: paint_frost(glacier), cold_pockets }
+  cave = paint_cave(glacier)
+  god_picture.lay_down(cave)
+  god_picture.draw(cave)
+  Layers {
+    cave: cave.canvas,
+    empty_cave: paint_cave(glacier).canvas,
+    frost: paint_frost(glacier),
+    cold_pockets,
+  }
 }
 
 fn new_layer() -> Pen {
@@ -29,7 +43,7 @@ fn shape_of(glacier: Glacier, is_inside: fn(Cell) -> Bool) -> Path2D {
   polygons(outlines(glacier.cells.map(cell => is_inside(cell))))
 }
 
-fn paint_cave(glacier: Glacier) -> HTMLCanvasElement {
+fn paint_cave(glacier: Glacier) -> Pen {
   pen = new_layer()
 
   // The first outline is the outermost, so this takes in the hollows too.
@@ -37,9 +51,7 @@ fn paint_cave(glacier: Glacier) -> HTMLCanvasElement {
   pen.fill_style = shading(pen, 250.0, world_height, ["#1d3557", "#12203f", "#0b1229"])
   pen.fill_rect(0, 0, world_width, world_height)
   paint_facets(pen, 0.035)
-  god_picture.lay_down(pen)
-  god_picture.draw(pen, false)
-  pen.canvas
+  pen
 }
 
 fn paint_frost(glacier: Glacier) -> HTMLCanvasElement {
@@ -56,7 +68,7 @@ fn paint_frost(glacier: Glacier) -> HTMLCanvasElement {
 fn paint_shadow_of_god(pen: Pen) {
   shadow = new_layer()
   god_picture.lay_down(shadow)
-  god_picture.draw(shadow, false)
+  god_picture.draw(shadow)
   shadow.global_composite_operation = :source_atop
   shadow.fill_style = "rgb(0 84 190 / 0.62)"
   shadow.fill_rect(-world_width, -world_height, 2.0 * world_width, 2.0 * world_height)
@@ -95,8 +107,9 @@ fn paint_salt(pen: Pen, glacier: Glacier) {
   }
 }
 
-pub fn draw_cave(pen: Pen, layers: Layers) {
-  pen.draw_image(layers.cave, 0, 0, world_width, world_height)
+pub fn draw_cave(pen: Pen, layers: Layers, has_sleeper: Bool = true) {
+  cave = if has_sleeper { layers.cave } else { layers.empty_cave }
+  pen.draw_image(cave, 0, 0, world_width, world_height)
 }
 
 pub fn draw(pen: Pen, glacier: Glacier, layers: Layers) {
@@ -121,7 +134,7 @@ fn draw_water(pen: Pen, glacier: Glacier) {
     if cell.water > 0 and not cell.is_solid() { add_water(pen, glacier, id) }
   }
 
-  pen.fill_style = "rgb(56 189 222 / 0.55)"
+  pen.fill_style = "rgb(64 184 255 / 0.6)"
   pen.fill()
 }
 

@@ -18,7 +18,7 @@ pub fn draw(pen: Pen, portrait: Portrait, layers: Layers) {
   if portrait.is_awake() {
     pen.save()
     god_picture.lay_down(pen)
-    god_picture.draw(pen, true)
+    god_picture.draw(pen, is_awake: true)
     pen.restore()
   }
 

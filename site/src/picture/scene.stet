@@ -1,10 +1,11 @@
 // Draws one frame of the game, from back to front.
 import browser
-import ../rules/saga { Saga, day_ticks }
+import ../rules/saga { Saga, day_ticks, waking_ticks }
 import ./camera { Camera }
 import ./tongue_picture
 import ./cow
 import ./sky
+import ./flourishes
 import ./ice { Layers }
 import ./brush { Pen }
 
@@ -16,10 +17,22 @@ pub fn draw(pen: Pen, saga: Saga, layers: Layers, seconds: F64) {
   pen.translate(-camera.corner.x, -camera.corner.y)
 
   sky.draw(pen, camera, 1.0 - F64(saga.daylight_ticks_left()) / F64(day_ticks), seconds)
-  ice.draw_cave(pen, layers)
+  ice.draw_cave(pen, layers, has_sleeper: not saga.is_god_awake())
   ice.draw(pen, saga.world.glacier, layers)
   for pocket in layers.cold_pockets { ice.draw_cold_pocket(pen, pocket, seconds) }
+  if not saga.is_god_awake() { flourishes.draw_snores(pen, seconds) }
+
   cow.draw(pen, saga.world, seconds)
   tongue_picture.draw(pen, saga.world, seconds)
   cow.draw_muzzle(pen, saga.world, seconds)
+
+  flourishes.draw_chips(pen, saga.world, seconds)
+  if saga.phase == :dawn and saga.day == 1 { flourishes.draw_invitation(pen, seconds) }
+  if saga.is_god_awake() { flourishes.draw_rising(pen, rising_progress(saga), seconds) }
+}
+
+// He takes the first half of his last dusk to stand up, and the rest to be admired.
+fn rising_progress(saga: Saga) -> F64 {
+  :dusk(ticks_left) = saga.phase else return 1.0
+  min(2.0 * F64(waking_ticks - ticks_left) / F64(waking_ticks), 1.0)
 }

@@ -16,7 +16,7 @@ pub fn draw(pen: Pen, camera: Camera, day_gone: F64, seconds: F64) {
   pen.fill_rect(camera.corner.x, camera.corner.y, camera.size.x, horizon + 40.0 - camera.corner.y)
   draw_stars(pen, camera, seconds)
   draw_aurora(pen, camera, seconds)
-  draw_sun(pen, vector(400.0 + 520.0 * day_gone, 196.0 - 56.0 * noon))
+  draw_sun(pen, vector(400.0 + 520.0 * day_gone, 200.0 - 36.0 * noon))
   draw_peaks(pen, camera, "#383568", 54.0, 58.0)
   draw_peaks(pen, camera, "#22305a", 37.0, 26.0)
   draw_rock(pen, camera)

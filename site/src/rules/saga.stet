@@ -5,7 +5,10 @@ import ./world { Intent, World, ticks_per_second }
 
 pub const last_day = 3
 pub const day_ticks = 40 * ticks_per_second
-pub const dusk_ticks = 2 * ticks_per_second
+const dusk_ticks = 2 * ticks_per_second
+
+// The dusk on which the god wakes is longer.
+pub const waking_ticks = 4 * ticks_per_second
 
 // This is long enough for a stuck tongue to come home, and for the pools to freeze.
 const night_ticks = 30 * ticks_per_second
@@ -64,7 +67,7 @@ pub fn Saga.tick(edit self, intent: Intent) {
         @phase = :daylight(ticks_left - 1)
       } else {
         @portraits.push(Portrait { day: @day, percent, glacier: Frozen.of(@world.glacier) })
-        @phase = :dusk(dusk_ticks)
+        @phase = :dusk(if percent < waking_percent { dusk_ticks } else { waking_ticks })
       }
     }
     :dusk(ticks_left) => {
