@@ -93,6 +93,13 @@ main > footer {
 /* Its width is fixed, so that changing digits can't rewrap the footer and resize the picture. */
 .water-count { width: 17rem; margin: 0; white-space: nowrap; }
 
+.tools { display: flex; }
+
+dialog { border: 1px solid #e9b44c55; background: linear-gradient(#1b1c48, #101230); }
+dialog h2 { font: 2.1rem / 1.1 var(--font-heading); }
+dialog.pause li + li { margin-top: 0.5em; }
+dialog.pause b { color: var(--gold); }
+
 dialog.evening {
   display: flex;
   align-items: center;
@@ -100,8 +107,6 @@ dialog.evening {
   width: fit-content;
   max-width: 94vw;
   padding: clamp(1rem, 4vmin, 2rem);
-  border: 1px solid #e9b44c55;
-  background: linear-gradient(#1b1c48, #101230);
   --portrait-width: min(15vw, 30vh);
 }
 .portraits { display: flex; gap: 0.6rem; margin: 0; }
@@ -113,7 +118,6 @@ dialog.evening {
 .account { display: grid; gap: 0.9rem; width: 22rem; max-width: 100%; }
 .account > * { margin: 0; }
 .account small { margin-bottom: -0.7rem; color: var(--mist); }
-.account h2 { font: 2.1rem / 1.1 var(--font-heading); }
 .parts { display: grid; grid-template-columns: repeat(5, 1fr); gap: 0.6rem; padding-bottom: 0.6rem; }
 .parts dd { font-size: 1rem; }
 

@@ -1,13 +1,29 @@
 // A game in which a cow licks a god out of the ice. README.md says how the files fit together.
+import icons { Icon }
+import widgets/shortcuts { Command }
 import ./controls
 import ./evening { Evening }
 import ./game
 import ./gauges { Gauges, Legend, WaterCount }
+import ./pause { Pause }
 import ./stage { Stage }
 import ./words
 
+type Shortcut = | pause
+
+const commands = [Command { id: Shortcut.pause, label: "Pause", keys: "p" }]
+
+var listener = shortcuts.Listener()
+
+fn press_key(event: KeyEvent) {
+  match @listener.press(event, commands) {
+    some(:pause) => game.pause()
+    else => controls.key_down(event)
+  }
+}
+
 view Page() {
-  <main class="dark" on.keydown={controls.key_down(event)} on.keyup={controls.key_up(event)}>
+  <main class="dark" on.keydown={press_key(event)} on.keyup={controls.key_up(event)}>
     <header class.outshone={game.saga.is_god_awake() and game.saga.phase != :night}>
       <h1>"The Cow Licks the Ice"</h1>
       <Gauges/>
@@ -17,7 +33,13 @@ view Page() {
     <footer>
       <Legend/>
       <WaterCount/>
+      <div class="tools">
+        <button class="ghost small" aria-keyshortcuts="P" on.click={game.pause()}>
+          <Icon name={icons.pause}/>"Pause and help"
+        </button>
+      </div>
     </footer>
+    if game.is_paused { <Pause/> }
     if game.saga.phase == :night and game.saga.portraits.last() is some(latest) {
       <Evening latest={latest}/>
     }

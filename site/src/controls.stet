@@ -63,6 +63,7 @@ action linger() {
 pub fn let_go() {
   @press = none
   @held_keys.clear()
+  linger.stop()
 }
 
 // A key or a button that's let go in another window is never reported.
