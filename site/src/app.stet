@@ -6,18 +6,24 @@ import ./evening { Evening }
 import ./game
 import ./gauges { Gauges, Legend, WaterCount }
 import ./pause { Pause }
+import ./preferences
+import ./sounds { SoundSwitch }
 import ./stage { Stage }
 import ./words
 
-type Shortcut = | pause
+type Shortcut = pause | toggle_sound
 
-const commands = [Command { id: Shortcut.pause, label: "Pause", keys: "p" }]
+const commands = [
+  Command { id: Shortcut.pause, label: "Pause", keys: "p" },
+  Command { id: Shortcut.toggle_sound, label: "Sound", keys: "m" },
+]
 
 var listener = shortcuts.Listener()
 
 fn press_key(event: KeyEvent) {
   match @listener.press(event, commands) {
     some(:pause) => game.pause()
+    some(:toggle_sound) => preferences.toggle_sound()
     else => controls.key_down(event)
   }
 }
@@ -34,6 +40,7 @@ view Page() {
       <Legend/>
       <WaterCount/>
       <div class="tools">
+        <SoundSwitch/>
         <button class="ghost small" aria-keyshortcuts="P" on.click={game.pause()}>
           <Icon name={icons.pause}/>"Pause and help"
         </button>

@@ -101,5 +101,8 @@ test "three lazy days leave him asleep, and each portrait keeps its own day's ic
   tab.click("Next glacier")
   wait(2s)
   expect tab.texts(css(".daylight")) == ["The first day 40 s"]
-  expect tab.texts(css(".water-count")) != first_count
+  second_count = tab.texts(css(".water-count"))
+  expect second_count != first_count
+  tab.reload()
+  expect tab.texts(css(".water-count")) == second_count
 }

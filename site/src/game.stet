@@ -1,11 +1,12 @@
 // The game that's being played.
 import ./controls
 import ./picture/ice { Layers }
+import ./preferences
 import ./rules/saga { Saga }
 import ./rules/terrain { GlacierNumber, Terrain }
 import ./rules/world { ticks_per_second }
 
-pub var glacier_number: GlacierNumber = 1
+pub var glacier_number: GlacierNumber = preferences.glacier
 pub var saga = Saga(Terrain(@glacier_number).world())
 pub var layers = Layers(@saga.world.glacier, Terrain(@glacier_number).cold_pockets)
 pub var is_paused = false
@@ -39,6 +40,7 @@ pub fn start_over() {
 
 pub fn start_next_glacier() {
   @glacier_number = GlacierNumber.of(@glacier_number + 1) else 1
+  preferences.remember_glacier(@glacier_number)
   start_over()
 }
 

@@ -81,10 +81,10 @@ fn paint_shadow_of_god(pen: Pen) {
 fn paint_facets(pen: Pen, brightness: F64) {
   for row in 2..13 {
     for column in -1..15 {
-      diagonal: List<Vector> = [facet_corner(column, row), facet_corner(column + 1, row + 1)]
+      (first, opposite) = (facet_corner(column, row), facet_corner(column + 1, row + 1))
       for half, corner in [facet_corner(column + 1, row), facet_corner(column, row + 1)] {
         pen.fill_style = "rgb(255 255 255 / {brightness * jitter(row * 20 + column, half)})"
-        pen.fill(polygons([diagonal + [corner]]))
+        pen.fill(polygons([[first, corner, opposite]]))
       }
     }
   }
