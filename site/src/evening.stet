@@ -3,6 +3,7 @@ import browser
 import widgets/dialog
 import ./game
 import ./gauges { Gauge }
+import ./keepsake { SaveButton }
 import ./picture/portrait_picture
 import ./rules/god { Part }
 import ./rules/saga { Portrait, last_day }
@@ -39,6 +40,7 @@ pub view Evening(latest: Portrait) {
             "Next glacier"
           </button>
           <button on.click={game.start_over()}>"Try this one again"</button>
+          <SaveButton/>
         }
       </div>
     </div>

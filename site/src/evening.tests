@@ -1,4 +1,4 @@
-import test_tabs { BrowserTab, css, open_tab, role, wait }
+import test_tabs { BrowserTab, becomes_true, css, open_tab, role, wait }
 import ./helpers { color_at, hold_at, point_at }
 import ./rules/god { Part }
 import ./rules/player { Player }
@@ -97,6 +97,10 @@ test "three lazy days leave him asleep, and each portrait keeps its own day's ic
   tab.resize(390, 800)
   wait(1s)
   expect not tab.overflows_horizontally(css("html, dialog"))
+
+  tab.click("Save the portraits")
+  expect becomes_true(10s, () => tab.downloads().map(file => file.name) == ["buri-glacier-1.png"])
+  expect tab.downloads()[0].body[1..4] == "PNG".bytes
 
   tab.click("Next glacier")
   wait(2s)
