@@ -62,6 +62,10 @@ pub fn Tongue.shift(edit self, index: Int, place: Point, glacier: Glacier) -> Bo
   claim if old @is_clear_of(glacier) { @is_clear_of(glacier) }
   claim @beads.size == old @beads.size
 
+  // A bead can't hop over anything, since it always touches the place that it has left.
+  claim are_touching((old @beads)[index], @beads[index])
+
+  if not are_touching(@beads[index], place) { return false }
   if not @has_room(place, index, index + 1) or not fits(place, glacier) { return false }
   @beads[index] = place
   true

@@ -48,3 +48,9 @@ test "the tongue has an end, and can't be swallowed" {
   for _ in 0..80 { tongue.shorten() }
   expect tongue.beads == [at(0, 500)]
 }
+
+test "the tip can't hop to the far side of its neighbor" {
+  var tongue = laid_along([at(500, 500), at(500, 690)])
+  expect not tongue.shift(1, at(690, 500), open_air())
+  expect tongue.shift(1, at(560, 680), open_air())
+}

@@ -48,8 +48,9 @@ pub fn World.tick(edit self, intent: Intent) {
   claim @glacier.units() == old @glacier.units()
 
   // A frozen stretch holds the tongue fast, and nothing else can keep it from coming back.
-  claim if old @flesh.is_stuck() { @tongue.beads == old @tongue.beads }
-  claim if intent == :pull_back and not old @flesh.is_stuck() and not old @tongue.is_home() {
+  spec has_frozen = any temperature in old @flesh.temperatures { temperature <= 0 }
+  claim if has_frozen { @tongue.beads == old @tongue.beads }
+  claim if intent == :pull_back and not has_frozen and not old @tongue.is_home() {
     motion.is_shorter(@tongue, old @tongue)
   }
 
