@@ -26,10 +26,10 @@ main {
 
 main > header {
   grid-area: stage;
-  place-self: start end;
+  place-self: start;
   z-index: 1;
   width: min(48vw, 31rem);
-  margin: 2vh max(2vw, 50vw - 72vh) 0 0;
+  margin: 2vh 0 0 clamp(50vw, 98vw - 31rem, 56vw);
   pointer-events: none;
   transition: opacity 0.8s;
 }
@@ -97,6 +97,7 @@ main > footer {
 
 dialog { border: 1px solid #e9b44c55; background: linear-gradient(#1b1c48, #101230); }
 dialog h2 { font: 2.1rem / 1.1 var(--font-heading); }
+dialog.pause .row { margin-top: 1.25rem; }
 dialog.pause li + li { margin-top: 0.5em; }
 dialog.pause b { color: var(--gold); }
 
@@ -135,4 +136,6 @@ dialog.evening {
   .gauge dt, main > footer { font-size: 0.7rem; }
   .gauge dd { font-size: 0.9rem; }
   .water-count { display: none; }
+  .account { gap: 0.5rem; }
+  .account small { margin: 0; }
 }

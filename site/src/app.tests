@@ -1,5 +1,5 @@
-import test_tabs { open_tab, wait }
-import ./helpers { color_at, hold_at, open_game }
+import test_tabs { css, open_tab, wait }
+import ./helpers { color_at, hold_at, on_screen, stage, open_game }
 import ./rules/terrain { Terrain }
 
 with test_tabs
@@ -41,4 +41,16 @@ test "the god's golden hair shows only once it has been licked" {
   wait(2s)
   hair = color_at(tab, 280.0, 365.0)
   expect hair.r > 190 and hair.b < 130
+}
+
+test "the page fits, and the gauges keep off the cow, in a window of any shape" {
+  set_time_limit(120s)
+  tab = open_game()
+  for (width, height) in [(360, 700), (844, 390), (820, 1100), (900, 880), (1920, 1000)] {
+    tab.resize(width, height)
+    expect not tab.overflows_horizontally(css("html"))
+    header = tab.bounding_box(css("header"))
+    (ear, _) = on_screen(tab, 360.0, 80.0)
+    expect header.x > ear or not header.overlaps(tab.bounding_box(stage()))
+  }
 }

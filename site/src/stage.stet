@@ -28,7 +28,8 @@ fn animate(canvas: HTMLCanvasElement) {
     game.advance(min(now - last_frame, 250.0) / 1000.0)
     last_frame = now
     match_screen(canvas)
-    scene.draw(pen, game.saga, game.layers, now / 1000.0)
+    is_still = Window.matches_media("(prefers-reduced-motion: reduce)")
+    scene.draw(pen, game.saga, game.layers, if is_still { 0.0 } else { now / 1000.0 })
   }
 }
 

@@ -12,7 +12,9 @@ pub table day_name(day: Day) -> Str {
 
 pub fn advice(saga: Saga) -> Str {
   match saga.phase {
-    :dawn => "Press and hold in the ice to lick. Let go to pull back."
+    :dawn if saga.day == 1 =>
+      "Free the sleeping god in three days. Hold to lick, and let go to pull back."
+    :dawn => "Any pools have frozen in the night. The day begins with her first lick."
     :daylight(_) => advice_on_licking(saga.world)
     :dusk(_) | :night => if saga.is_god_awake() { "He wakes!" } else { "The sun has set." }
   }

@@ -17,7 +17,6 @@ fn mood_of(world: World) -> Mood {
   if world.flesh.coldest() <= blue_point { :worried } else { :content }
 }
 
-// Draws all of her but the muzzle, which goes in front of the tongue.
 pub fn draw(pen: Pen, world: World, seconds: F64) {
   glow(pen, "190 170 255", 0.3, vector(190.0, 130.0), 190.0)
   draw_body(pen, seconds)
@@ -27,15 +26,14 @@ pub fn draw(pen: Pen, world: World, seconds: F64) {
   draw_face(pen, seconds)
   gaze = (world.tongue.tip().pixels() - mouth.pixels() + vector(30.0, 90.0)).normalize_or_zero()
   for side in [-1.0, 1.0] { draw_eye(pen, side, gaze, mood_of(world), seconds) }
-  fill(pen, "#e89aa2", "M-40 -16C-40 34 40 34 40 -16Z")
-  fill(pen, "#5c1a36", "M-31 -14C-30 22 30 22 31 -14Z")
-  disc(pen, "#fa5c7a", vector(0.0, 1.0), 10.0)
+  draw_muzzle(pen)
   pen.restore()
 }
 
-pub fn draw_muzzle(pen: Pen, world: World, seconds: F64) {
-  pen.save()
-  pose_head(pen, world, seconds)
+fn draw_muzzle(pen: Pen) {
+  fill(pen, "#e89aa2", "M-40 -16C-40 34 40 34 40 -16Z")
+  fill(pen, "#5c1a36", "M-31 -14C-30 22 30 22 31 -14Z")
+  disc(pen, "#fa5c7a", vector(0.0, 1.0), 10.0)
   pen.fill_style = shading(pen, -70.0, 0.0, ["#ffd3cb", "#f9b9b8", "#eb9aa5"])
   pen.fill(
     Path2D(
@@ -44,7 +42,6 @@ pub fn draw_muzzle(pen: Pen, world: World, seconds: F64) {
   )
   mirrored(pen, () => fill(pen, "#9c4a66", "M17 -35C17 -48 34 -52 35 -41C36 -32 19 -25 17 -35Z"))
   stroke(pen, "rgb(255 255 255 / 0.55)", 4.0, "M-14 -59Q0 -62 14 -59")
-  pen.restore()
 }
 
 // Her head turns about her mouth, so the tongue stays in it.

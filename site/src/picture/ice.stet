@@ -69,12 +69,18 @@ fn paint_shadow_of_god(pen: Pen) {
   shadow = new_layer()
   god_picture.lay_down(shadow)
   god_picture.draw(shadow)
-  shadow.global_composite_operation = :source_atop
-  shadow.fill_style = "rgb(0 84 190 / 0.62)"
-  shadow.fill_rect(-world_width, -world_height, 2.0 * world_width, 2.0 * world_height)
-  pen.global_alpha = 0.56
+  pen.save()
+  pen.global_alpha = 0.36
+  pen.global_composite_operation = :luminosity
   pen.draw_image(shadow.canvas, 0, 0, world_width, world_height)
-  pen.global_alpha = 1
+
+  // Those were his lights and darks, and this is his silhouette in blue.
+  shadow.global_composite_operation = :source_in
+  shadow.fill_style = "#1667c4"
+  shadow.fill_rect(-world_width, -world_height, 2.0 * world_width, 2.0 * world_height)
+  pen.global_composite_operation = :source_over
+  pen.draw_image(shadow.canvas, 0, 0, world_width, world_height)
+  pen.restore()
 }
 
 // Covers the world with uneven triangles, each of which catches a different amount of light.

@@ -24,7 +24,6 @@ pub fn draw(pen: Pen, saga: Saga, layers: Layers, seconds: F64) {
 
   cow.draw(pen, saga.world, seconds)
   tongue_picture.draw(pen, saga.world, seconds)
-  cow.draw_muzzle(pen, saga.world, seconds)
 
   flourishes.draw_chips(pen, saga.world, seconds)
   if saga.phase == :dawn and saga.day == 1 { flourishes.draw_invitation(pen, seconds) }

@@ -43,7 +43,7 @@ fn draw_aurora(pen: Pen, camera: Camera, seconds: F64) {
     "rgb(110 255 190)",
     "rgb(110 255 190 / 0)",
   ])
-  for ray in 0..160 {
+  for ray in 0..=160 {
     x = camera.corner.x + F64(ray) * ray_width
     pen.save()
     pen.translate(
