@@ -1,4 +1,4 @@
-import test_tabs { wait }
+import test_tabs
 import ./helpers { open_game }
 import ./rules/grid { Point }
 import ./rules/terrain { Terrain }

@@ -1,7 +1,7 @@
 // Draws the god upright in an arched frame, with the ice as it was when a day ended.
 import browser
 import ../rules/saga { Portrait }
-import ./brush { Pen, disc, trace }
+import ./brush { Pen, trace }
 import ./god_picture
 import ./ice { Layers }
 

@@ -47,7 +47,6 @@ pub proof fn no_point_of_a_clear_bead_is_in_ice(bead: Point, point: Point, glaci
   claim not glacier.is_solid(point.cell())
 
   id = point.cell()
-  prove id % columns == point.x / cell_size and id / columns == point.y / cell_size
   gap_is_nearest(bead.x, point.x)
   gap_is_nearest(bead.y, point.y)
   prove overlaps(bead, id)

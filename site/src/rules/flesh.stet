@@ -51,14 +51,4 @@ pub proof fn turns_blue_first(history: [Temperature], then: Size, now: Size) {
   require every tick in 1..history.size { history[tick] >= history[tick - 1] - fastest_cooling }
   require now - warning_ticks <= then <= now < history.size
   claim if history[now] <= freezing_point { history[then] <= blue_point }
-
-  cooling_adds_up(history, then, now)
-}
-
-proof fn cooling_adds_up(history: [Temperature], then: Size, now: Size) {
-  require every tick in 1..history.size { history[tick] >= history[tick - 1] - fastest_cooling }
-  require then <= now < history.size
-  claim history[now] >= history[then] - (now - then) * fastest_cooling
-
-  if then < now { cooling_adds_up(history, then, now - 1) }
 }

@@ -87,7 +87,7 @@ fn World.next_breath(self) -> Size? {
   }
 }
 
-// How many units a lick melts in a tick. Refrozen ice has over three times as many, so it's
+// How many units a lick melts in a tick. Refrozen ice can hold three times as many, so it's
 // slowest.
 table melting_rate(ground: Ground, has_refrozen: Bool) -> Units {
   :plain | false => 1
