@@ -68,6 +68,10 @@ pub fn Tongue.shift(edit self, index: Int, place: Point, glacier: Glacier) -> Bo
   if not are_touching(@beads[index], place) { return false }
   if not @has_room(place, index, index + 1) or not fits(place, glacier) { return false }
   @beads[index] = place
+
+  // The links are whole on each side of the bead.
+  prove every i in 1..index + 1 { are_touching(@beads[i - 1], @beads[i]) }
+  prove every i in index + 1..@beads.size { are_touching(@beads[i - 1], @beads[i]) }
   true
 }
 
@@ -79,6 +83,12 @@ pub fn Tongue.merge(edit self, index: Int, place: Point, glacier: Glacier) -> Bo
   if not @has_room(place, index, index + 2) or not fits(place, glacier) { return false }
   _ = @beads.remove(index + 1)
   @beads[index] = place
+
+  // The beads beyond the merge have only been renumbered, so they still touch.
+  prove every i in index + 1..@beads.size { @beads[i] == (old @beads)[i + 1] }
+  prove every i in index + 2..@beads.size { are_touching(@beads[i - 1], @beads[i]) }
+  prove every i in index + 1..@beads.size { are_touching(@beads[i - 1], @beads[i]) }
+  prove every i in 1..index + 1 { are_touching(@beads[i - 1], @beads[i]) }
   true
 }
 
