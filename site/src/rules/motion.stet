@@ -15,6 +15,7 @@ const swerves = [0.0, 0.45, -0.45, 0.9, -0.9]
 // Moves the tip a step toward `target`.
 pub fn reach(edit tongue: Tongue, target: Point, glacier: Glacier) {
   claim if old tongue.is_clear_of(glacier) { tongue.is_clear_of(glacier) }
+  claim tongue.beads[0] == (old tongue.beads)[0]
 
   tip = tongue.tip()
   way = target.pixels() - tip.pixels()
@@ -58,6 +59,7 @@ spec fn tip_link(tongue: Tongue) -> Int {
 // Draws the tongue in along its own path. Refrozen ice slows that, but can't stop it.
 pub fn withdraw(edit tongue: Tongue, glacier: Glacier) {
   claim if old tongue.is_clear_of(glacier) { tongue.is_clear_of(glacier) }
+  claim tongue.beads[0] == (old tongue.beads)[0]
   claim old tongue.is_home() or is_shorter(tongue, old tongue)
 
   if tongue.is_home() { return }
@@ -81,6 +83,7 @@ fn step_toward(from: Point, to: Point, distance: F64) -> Point {
 // Lets the tongue's body ripple, sag and pull taut round the tunnel's bends.
 pub fn slither(edit tongue: Tongue, glacier: Glacier, tick: Size) {
   claim if old tongue.is_clear_of(glacier) { tongue.is_clear_of(glacier) }
+  claim tongue.beads[0] == (old tongue.beads)[0]
 
   var index = 1
   while index < tongue.beads.size - 1 {

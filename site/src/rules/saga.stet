@@ -1,6 +1,7 @@
 // A whole game: three days of licking, each of which ends with a portrait.
 import ./glacier { Glacier }
 import ./god
+import ./terrain { mouth }
 import ./world { Intent, World, ticks_per_second }
 
 pub const last_day = 3
@@ -32,11 +33,17 @@ pub type Saga {
   pub readonly phase: Phase = :dawn,
   pub readonly portraits: List<Portrait> = [],
 }
+  // The tongue always starts at the place where the cow's mouth is drawn.
+  claim @world.tongue.beads[0] == mouth
   // Every day that has ended has exactly one portrait.
   claim @portraits.size == if @phase is :dawn | :daylight(_) { @day - 1 } else { @day }
   claim every i in 0..@portraits.size { @portraits[i].day == i + 1 }
 
-pub fn Saga.new(take world: World) -> Saga { Saga { world } }
+pub fn Saga.new(take world: World) -> Saga {
+  proved require world.tongue.beads[0] == mouth
+
+  Saga { world }
+}
 
 pub fn Saga.is_god_awake(self) -> Bool { @portraits.any(portrait => portrait.is_awake()) }
 

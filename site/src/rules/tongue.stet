@@ -15,6 +15,8 @@ pub type Tongue { pub readonly beads: List<Point> }
   claim every j in 0..@beads.size {
     every i in 0..j - 1 { not are_touching(@beads[i], @beads[j]) }
   }
+  // Nothing moves the bead that's in the mouth.
+  claim every method { @beads[0] == (old @beads)[0] }
 
 pub fn Tongue.new(mouth: Point) -> Tongue { Tongue { beads: [mouth] } }
 

@@ -47,6 +47,9 @@ pub fn World.tick(edit self, intent: Intent) {
   // Melting, running and freezing never change the total units of water.
   claim @glacier.units() == old @glacier.units()
 
+  // The tongue's root stays in her mouth.
+  claim @tongue.beads[0] == (old @tongue.beads)[0]
+
   // A frozen stretch holds the tongue fast, and nothing else can keep it from coming back.
   spec has_frozen = any temperature in old @flesh.temperatures { temperature <= 0 }
   claim if has_frozen { @tongue.beads == old @tongue.beads }
