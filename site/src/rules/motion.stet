@@ -1,8 +1,10 @@
 // How the tongue tries to move. Each move is only a proposal, which tongue.stet may refuse.
 // Distances here are in pixels, and speeds in pixels a tick.
+import ./bead { are_touching }
 import ./glacier { Glacier }
 import ./grid { Point, Vector, vector }
 import ./heat
+import ./lineage { only_tip_moved }
 import ./tongue { Tongue }
 
 const reaching_speed = 6.0
@@ -16,6 +18,7 @@ const swerves = [0.0, 0.45, -0.45, 0.9, -0.9]
 pub fn reach(edit tongue: Tongue, target: Point, glacier: Glacier) {
   claim if old tongue.is_clear_of(glacier) { tongue.is_clear_of(glacier) }
   claim tongue.beads[0] == (old tongue.beads)[0]
+  claim only_tip_moved(tongue.beads, old tongue.beads)
 
   tip = tongue.tip()
   way = target.pixels() - tip.pixels()
@@ -28,6 +31,8 @@ pub fn reach(edit tongue: Tongue, target: Point, glacier: Glacier) {
   }
 
   for angle in swerves {
+    invariant tongue.beads == old tongue.beads
+
     stride = min(way.length(), reaching_speed) * (1.0 - 0.6 * angle.abs())
     place = Point.near(tip.pixels() + direction.rotate(vector(angle.cos(), angle.sin())) * stride)
     if not tongue.is_home() and tongue.shift(tongue.beads.size - 1, place, glacier) { return }
@@ -60,6 +65,7 @@ spec fn tip_link(tongue: Tongue) -> Int {
 pub fn withdraw(edit tongue: Tongue, glacier: Glacier) {
   claim if old tongue.is_clear_of(glacier) { tongue.is_clear_of(glacier) }
   claim tongue.beads[0] == (old tongue.beads)[0]
+  claim only_tip_moved(tongue.beads, old tongue.beads)
   claim old tongue.is_home() or is_shorter(tongue, old tongue)
 
   if tongue.is_home() { return }
@@ -85,15 +91,49 @@ pub fn slither(edit tongue: Tongue, glacier: Glacier, tick: Size) {
   claim if old tongue.is_clear_of(glacier) { tongue.is_clear_of(glacier) }
   claim tongue.beads[0] == (old tongue.beads)[0]
 
+  // It moves each bead once and leaves the tip, so nothing hops even if the tip has just moved.
+  claim every earlier: Tongue {
+    if only_tip_moved(old tongue.beads, earlier.beads) {
+      lineage.has_crept(tongue.beads, earlier.beads)
+    }
+  }
+
+  spec var sources: List<Int> = [0, 1]
   var index = 1
   while index < tongue.beads.size - 1 {
-    _ = tongue.shift(index, eased(tongue, index, glacier, tick), glacier)
-    if index + 2 < tongue.beads.size and is_slack(tongue, index) {
-      between = tongue.beads[index].pixels().mix(tongue.beads[index + 1].pixels(), 0.5)
-      _ = tongue.merge(index, Point.near(between), glacier)
-    }
+    invariant sources.size == index + 1
+    invariant lineage.is_partway(sources, tongue.beads, old tongue.beads)
 
+    spec before = tongue.beads
+    settle(edit tongue, index, glacier, tick)
+    proof lineage.goes_on(sources, tongue.beads, before, old tongue.beads)
     index += 1
+    spec sources = sources + [index + old tongue.beads.size - tongue.beads.size]
+  }
+
+  prove every earlier: Tongue {
+    if only_tip_moved(old tongue.beads, earlier.beads) {
+      lineage.has_crept(tongue.beads, earlier.beads)
+    }
+  } by {
+    lineage.finishes(sources, tongue.beads, old tongue.beads, earlier.beads)
+  }
+}
+
+// Moves one bead of the body, and merges it with the next if they've bunched up.
+fn settle(edit tongue: Tongue, index: Int, glacier: Glacier, tick: Size) {
+  require 1 <= index < tongue.beads.size - 1
+  claim if old tongue.is_clear_of(glacier) { tongue.is_clear_of(glacier) }
+  claim tongue.beads[0] == (old tongue.beads)[0]
+  claim lineage.only_bead_moved(index, tongue.beads, old tongue.beads)
+
+  start = tongue.beads[index]
+  _ = tongue.shift(index, eased(tongue, index, glacier, tick), glacier)
+  if index + 2 < tongue.beads.size and is_slack(tongue, index) {
+    between = Point.near(tongue.beads[index].pixels().mix(tongue.beads[index + 1].pixels(), 0.5))
+
+    // The shift and the merge mustn't add up to a hop.
+    if are_touching(start, between) { _ = tongue.merge(index, between, glacier) }
   }
 }
 

@@ -48,6 +48,7 @@ fn Tongue.has_room(self, place: Point, from: Int, to: Int) -> Bool {
 // Adds a new tip. This and the next two return false if they had to refuse.
 pub fn Tongue.extend(edit self, place: Point, glacier: Glacier) -> Bool {
   claim if old @is_clear_of(glacier) { @is_clear_of(glacier) }
+  claim @beads == if result { old @beads + [place] } else { old @beads }
 
   size = @beads.size
   if size == max_beads or not @has_room(place, size, size) or not fits(place, glacier) {
@@ -63,6 +64,9 @@ pub fn Tongue.shift(edit self, index: Int, place: Point, glacier: Glacier) -> Bo
   require 1 <= index < @beads.size
   claim if old @is_clear_of(glacier) { @is_clear_of(glacier) }
   claim @beads.size == old @beads.size
+  claim every i in 0..@beads.size {
+    @beads[i] == if result and i == index { place } else { (old @beads)[i] }
+  }
 
   // A bead can't hop over anything, since it always touches the place that it has left.
   claim are_touching((old @beads)[index], @beads[index])
@@ -81,6 +85,21 @@ pub fn Tongue.shift(edit self, index: Int, place: Point, glacier: Glacier) -> Bo
 pub fn Tongue.merge(edit self, index: Int, place: Point, glacier: Glacier) -> Bool {
   require 1 <= index < @beads.size - 1
   claim if old @is_clear_of(glacier) { @is_clear_of(glacier) }
+
+  claim if result {
+    @beads == (old @beads)[..index] + [place] + (old @beads)[index + 2..]
+  } else {
+    @beads == old @beads
+  }
+
+  // Neither bead hops, since the new one touches both of the places that they've left.
+  claim if result {
+    are_touching((old @beads)[index], place) and are_touching((old @beads)[index + 1], place)
+  }
+
+  if not (are_touching(@beads[index], place) and are_touching(@beads[index + 1], place)) {
+    return false
+  }
 
   if not @has_room(place, index, index + 2) or not fits(place, glacier) { return false }
   _ = @beads.remove(index + 1)

@@ -54,3 +54,9 @@ test "the tip can't hop to the far side of its neighbor" {
   expect not tongue.shift(1, at(690, 500), open_air())
   expect tongue.shift(1, at(560, 680), open_air())
 }
+
+test "a merge can't flip a loop to the far side of its ends" {
+  var tongue = laid_along([at(500, 500), at(500, 700), at(690, 700), at(780, 530)])
+  expect not tongue.merge(1, at(640, 400), open_air())
+  expect tongue.merge(1, at(620, 620), open_air())
+}

@@ -4,6 +4,7 @@ import ./flesh { Flesh }
 import ./glacier { Glacier, Ground, Units }
 import ./grid { CellId, Point }
 import ./heat
+import ./lineage
 import ./meltwater
 import ./motion
 import ./tongue { Tongue }
@@ -50,6 +51,9 @@ pub fn World.tick(edit self, intent: Intent) {
   // The tongue's root stays in her mouth.
   claim @tongue.beads[0] == (old @tongue.beads)[0]
 
+  // However many moves a tick makes, each bead still touches the place that it left.
+  claim lineage.has_crept(@tongue.beads, old @tongue.beads)
+
   // A frozen stretch holds the tongue fast, and nothing else can keep it from coming back.
   spec has_frozen = any temperature in old @flesh.temperatures { temperature <= 0 }
   claim if has_frozen { @tongue.beads == old @tongue.beads }
@@ -69,6 +73,10 @@ pub fn World.tick(edit self, intent: Intent) {
     }
   }
 
+  proof if lineage.only_tip_moved(@tongue.beads, old @tongue.beads) {
+    lineage.tip_creeps(@tongue.beads, old @tongue.beads)
+  }
+
   meltwater.flow(edit @glacier, @ticks)
   refreeze(edit @glacier, @tongue, @ticks)
   @flesh.exchange_heat(heat.gains(@tongue, @glacier, not @licked.is_empty(), @breath_reach()))
@@ -77,6 +85,8 @@ pub fn World.tick(edit self, intent: Intent) {
 }
 
 fn World.reach(edit self, target: Point) {
+  claim lineage.has_crept(@tongue.beads, old @tongue.beads)
+
   @licked = lick(edit @glacier, @tongue.tip())
   motion.reach(edit @tongue, target, @glacier)
   motion.slither(edit @tongue, @glacier, @ticks)
