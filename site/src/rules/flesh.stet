@@ -9,11 +9,9 @@ pub const freezing_point = 0
 
 pub type Temperature = Int where freezing_point <= it <= blood_heat
 
-// No stretch cools by more than this in a tick, however many things are chilling it.
+// No stretch cools by more than this in a tick, however many things are chilling it. That's what
+// leaves time to see it turn blue.
 pub const fastest_cooling = 130
-
-// So a stretch is blue for at least this long before it sticks, which is a second and a half.
-pub const warning_ticks = 90
 
 // Stretches are counted from the tip, and include those that are still in the mouth. So each keeps
 // its own temperature as the tongue slides in and out.
@@ -39,16 +37,13 @@ pub fn Flesh.exchange_heat(edit self, gains: [Int]) {
   require gains.size == max_beads
   claim @has_cooled_gently_from(old self)
 
+  // A stretch cools only by its own loss, and any gain thaws it.
+  claim every stretch in 0..max_beads {
+    @temperatures[stretch] >= min((old @temperatures)[stretch] + gains[stretch], blood_heat)
+  }
+
   for stretch in 0..max_beads {
     gain = max(gains[stretch], -fastest_cooling)
     @temperatures[stretch] = (@temperatures[stretch] + gain).clamp(freezing_point, blood_heat)
   }
-}
-
-// `history` is one stretch's temperature at each tick. If it's frozen at `now`, then it was blue at
-// every tick `then` of the warning time.
-pub proof fn turns_blue_first(history: [Temperature], then: Size, now: Size) {
-  require every tick in 1..history.size { history[tick] >= history[tick - 1] - fastest_cooling }
-  require now - warning_ticks <= then <= now < history.size
-  claim if history[now] <= freezing_point { history[then] <= blue_point }
 }

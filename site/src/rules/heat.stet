@@ -28,6 +28,7 @@ pub fn is_gripped(place: Point, glacier: Glacier) -> Bool {
 // cow's breath is warming, starting from her mouth.
 pub fn gains(tongue: Tongue, glacier: Glacier, is_melting: Bool, breath_reach: Size) -> List<Int> {
   claim result.size == max_beads
+  claim every stretch in 0..max_beads { tongue.is_out(stretch) or result[stretch] > 0 }
 
   List.filled_by(max_beads, stretch => {
     index = tongue.beads.size - 1 - stretch

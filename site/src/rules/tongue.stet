@@ -24,6 +24,9 @@ pub fn Tongue.tip(self) -> Point { @beads[@beads.size - 1] }
 
 pub fn Tongue.is_home(self) -> Bool { @beads.size == 1 }
 
+// Whether a stretch, counted from the tip, is on one of the beads beyond the mouth.
+pub spec fn Tongue.is_out(self, stretch: Int) -> Bool { stretch < @beads.size - 1 }
+
 pub spec fn Tongue.is_clear_of(self, glacier: Glacier) -> Bool {
   every i in 0..@beads.size { bead.is_clear(@beads[i], glacier) }
 }

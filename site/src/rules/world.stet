@@ -1,13 +1,13 @@
 // The ice, the tongue and its warmth, advancing together. The page's three rules are claimed here.
 import ./bead
-import ./flesh { Flesh }
+import ./flesh { Flesh, blue_point, degree, fastest_cooling }
 import ./glacier { Glacier, Ground, Units }
 import ./grid { CellId, Point }
 import ./heat
 import ./lineage
 import ./meltwater
 import ./motion
-import ./tongue { Tongue }
+import ./tongue { Tongue, max_beads }
 
 pub const ticks_per_second = 60
 
@@ -29,12 +29,30 @@ pub type World {
   pub readonly licked: List<CellId> = [],
   // Once her tongue sticks, the cow breathes down it until it's home. This is for how long so far.
   breath_ticks: Size? = none,
+  // How many ticks each stretch has spent blue and out of the mouth, since it was last warm.
+  warnings: ProofOnly<List<Int>> = proof_only(range_list(0, max_beads).map(_ => 0)),
 }
   // No part of the tongue is ever in solid ice.
   claim @tongue.is_clear_of(@glacier)
+  // Each degree that a stretch has lost below the blue point has taken some ticks of warning.
+  claim @warnings.size == max_beads
+  claim every stretch in 0..max_beads {
+    0 <= @warnings[stretch] <= @ticks
+      and @flesh.temperatures[stretch] > blue_point - fastest_cooling * @warnings[stretch]
+  }
+  // So a frozen stretch has shown blue for over a second and a half, and it's still out to be seen.
+  claim every stretch in 0..max_beads {
+    if @flesh.temperatures[stretch] <= 0 {
+      @warnings[stretch] > ticks_per_second * 3 / 2 and @tongue.is_out(stretch)
+    }
+  }
 
 // Returns none if the mouth would be in the ice.
 pub fn World.new(take glacier: Glacier, mouth: Point) -> World? {
+  claim if result is some(world) {
+    every ticks in world.warnings { ticks == 0 }
+  }
+
   if not bead.fits(mouth, glacier) { return none }
   World { glacier, tongue: Tongue(mouth) }
 }
@@ -61,8 +79,14 @@ pub fn World.tick(edit self, intent: Intent) {
     motion.is_shorter(@tongue, old @tongue)
   }
 
-  // This is what `flesh.turns_blue_first` needs.
+  // Only a frozen stretch makes her take the tongue out of the player's hands.
+  claim if @is_breathing() and not old @is_breathing() {
+    any temperature in @flesh.temperatures { temperature <= 0 }
+  }
+
+  // The tongue cools gradually, and the warnings are counted fairly.
   claim @flesh.has_cooled_gently_from(old @flesh)
+  claim @ticks == old @ticks + 1 and @warnings == counted(old @warnings, @flesh, @tongue)
 
   @licked.clear()
   if not @flesh.is_stuck() {
@@ -80,11 +104,28 @@ pub fn World.tick(edit self, intent: Intent) {
   meltwater.flow(edit @glacier, @ticks)
   refreeze(edit @glacier, @tongue, @ticks)
   @flesh.exchange_heat(heat.gains(@tongue, @glacier, not @licked.is_empty(), @breath_reach()))
-  @breath_ticks = @next_breath()
   @ticks += 1
+  @warnings = proof_only(counted(@warnings, @flesh, @tongue))
+  @breath_ticks = @next_breath()
+}
+
+// The warnings after one more tick. Time in the mouth doesn't count, since nobody can see it there.
+spec fn counted(warnings: [Int], flesh: Flesh, tongue: Tongue) -> List<Int> {
+  require warnings.size == max_beads
+
+  range_list(0, max_beads).map(stretch => {
+    if flesh.temperatures[stretch] > 12 * degree {
+      0
+    } else if tongue.is_out(stretch) {
+      warnings[stretch] + 1
+    } else {
+      warnings[stretch]
+    }
+  })
 }
 
 fn World.reach(edit self, target: Point) {
+  proved require not @flesh.is_stuck()
   claim lineage.has_crept(@tongue.beads, old @tongue.beads)
 
   @licked = lick(edit @glacier, @tongue.tip())
