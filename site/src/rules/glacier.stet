@@ -34,6 +34,7 @@ pub fn Cell.room(self) -> Units {
 
 pub type Glacier { pub readonly cells: List<Cell> }
   claim @cells.size == cell_count
+  claim every method { @units() == old @units() }
 
 pub fn Glacier.new(cell_at: fn(CellId) -> Cell) -> Glacier {
   Glacier { cells: List.filled_by(cell_count, id => cell_at(id)) }
@@ -51,10 +52,15 @@ pub spec fn Glacier.is_as_open_as(self, earlier: Glacier) -> Bool {
   }
 }
 
+// Whether no cell has less ice than it had in `earlier`.
+pub spec fn Glacier.has_kept_ice_of(self, earlier: Glacier) -> Bool {
+  every id in 0..cell_count { @cells[id].ice >= earlier.cells[id].ice }
+}
+
 // Turns up to `most` units of a cell's ice into water.
 pub fn Glacier.melt(edit self, id: CellId, most: Units) {
-  claim @units() == old @units()
   claim @is_as_open_as(old self)
+  claim every other in 0..cell_count { other == id or @cells[other] == (old @cells)[other] }
 
   edit cell = @cells[id]
   amount = min(most, min(cell.ice, capacity - cell.water))
@@ -64,7 +70,6 @@ pub fn Glacier.melt(edit self, id: CellId, most: Units) {
 
 // Turns a cell's water into ice.
 pub fn Glacier.freeze(edit self, id: CellId) {
-  claim @units() == old @units()
   claim every other in 0..cell_count { other == id or @cells[other] == (old @cells)[other] }
 
   edit cell = @cells[id]
@@ -76,8 +81,7 @@ pub fn Glacier.freeze(edit self, id: CellId) {
 
 // Moves up to `most` units of water, as far as there's room for them.
 pub fn Glacier.pour(edit self, from: CellId, to: CellId, most: Units) {
-  claim @units() == old @units()
-  claim @is_as_open_as(old self)
+  claim @is_as_open_as(old self) and @has_kept_ice_of(old self)
 
   amount = min(most, min(@cells[from].water, @cells[to].room()))
   if amount == 0 { return }

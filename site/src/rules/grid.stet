@@ -51,6 +51,8 @@ pub fn center(id: CellId) -> Point {
 
 // The cells whose centers are in a circle.
 pub fn cells_within(radius: Int, middle: Point) -> List<CellId> {
+  claim every id in result { center(id).is_within(radius, middle) }
+
   var found = List<CellId>()
   for row in max(middle.y - radius, 0) / cell_size
       ..=min(middle.y + radius, height - 1) / cell_size {

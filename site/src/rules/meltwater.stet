@@ -5,7 +5,7 @@ import ./grid { CellId, cell_count, neighbor }
 // Moves all the water on by one tick. Lower cells go first, to make room for those above.
 pub fn flow(edit glacier: Glacier, tick: Size) {
   claim glacier.units() == old glacier.units()
-  claim glacier.is_as_open_as(old glacier)
+  claim glacier.is_as_open_as(old glacier) and glacier.has_kept_ice_of(old glacier)
 
   // Water tries each side on alternate ticks, so that it favors neither.
   side = if tick % 2 == 0 { 1 } else { -1 }
@@ -16,7 +16,7 @@ pub fn flow(edit glacier: Glacier, tick: Size) {
 
 fn run_off(edit glacier: Glacier, id: CellId, side: Int) {
   claim glacier.units() == old glacier.units()
-  claim glacier.is_as_open_as(old glacier)
+  claim glacier.is_as_open_as(old glacier) and glacier.has_kept_ice_of(old glacier)
 
   if neighbor(id, 0, 1) is some(below) { glacier.pour(id, below, capacity) }
 

@@ -35,6 +35,8 @@ pub type Saga {
 }
   // The tongue always starts at the place where the cow's mouth is drawn.
   claim @world.tongue.beads[0] == mouth
+  // No part of a day or a night changes the total units of water.
+  claim every method { @world.glacier.units() == old @world.glacier.units() }
   // Every day that has ended has exactly one portrait.
   claim @portraits.size == if @phase is :dawn | :daylight(_) { @day - 1 } else { @day }
   claim every i in 0..@portraits.size { @portraits[i].day == i + 1 }
@@ -63,8 +65,6 @@ pub fn Saga.daylight_ticks_left(self) -> Int {
 }
 
 pub fn Saga.tick(edit self, intent: Intent) {
-  claim @world.glacier.units() == old @world.glacier.units()
-
   match @phase {
     :dawn => if intent is :reach(_) { @phase = :daylight(day_ticks) }
     :daylight(ticks_left) => {
@@ -87,7 +87,8 @@ pub fn Saga.tick(edit self, intent: Intent) {
 
 // Passes the night, if there's another day to come.
 pub fn Saga.sleep(edit self) {
-  claim @world.glacier.units() == old @world.glacier.units()
+  // Nothing melts in the night.
+  claim @world.glacier.has_kept_ice_of(old @world.glacier)
 
   if @phase != :night or @is_over() { return }
   for _ in 0..night_ticks { @world.tick(:pull_back) }

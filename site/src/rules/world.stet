@@ -2,7 +2,7 @@
 import ./bead
 import ./flesh { Flesh, blue_point, degree, fastest_cooling }
 import ./glacier { Glacier, Ground, Units }
-import ./grid { CellId, Point }
+import ./grid { CellId, Point, cell_count }
 import ./heat
 import ./lineage
 import ./meltwater
@@ -66,6 +66,10 @@ pub fn World.tick(edit self, intent: Intent) {
   // Melting, running and freezing never change the total units of water.
   claim @glacier.units() == old @glacier.units()
 
+  // Ice melts only while she licks, and only near the tip.
+  claim has_melted_only_near(old @tongue.tip(), @glacier, old @glacier)
+  claim if intent == :pull_back { @glacier.has_kept_ice_of(old @glacier) }
+
   // The tongue's root stays in her mouth.
   claim @tongue.beads[0] == (old @tongue.beads)[0]
 
@@ -109,6 +113,15 @@ pub fn World.tick(edit self, intent: Intent) {
   @breath_ticks = @next_breath()
 }
 
+// Whether each cell that has lost ice has its center within 32 pixels of the tip.
+spec fn has_melted_only_near(tip: Point, after: Glacier, before: Glacier) -> Bool {
+  every id in 0..cell_count {
+    if after.cells[id].ice < before.cells[id].ice {
+      grid.center(id).is_within(32 * grid.grains_per_pixel, tip)
+    }
+  }
+}
+
 // The warnings after one more tick. Time in the mouth doesn't count, since nobody can see it there.
 spec fn counted(warnings: [Int], flesh: Flesh, tongue: Tongue) -> List<Int> {
   require warnings.size == max_beads
@@ -126,7 +139,10 @@ spec fn counted(warnings: [Int], flesh: Flesh, tongue: Tongue) -> List<Int> {
 
 fn World.reach(edit self, target: Point) {
   proved require not @flesh.is_stuck()
+  claim @glacier.units() == old @glacier.units()
+  claim @tongue.beads[0] == (old @tongue.beads)[0]
   claim lineage.has_crept(@tongue.beads, old @tongue.beads)
+  claim has_melted_only_near(old @tongue.tip(), @glacier, old @glacier)
 
   @licked = lick(edit @glacier, @tongue.tip())
   motion.reach(edit @tongue, target, @glacier)
@@ -154,6 +170,7 @@ table melting_rate(ground: Ground, has_refrozen: Bool) -> Units {
 fn lick(edit glacier: Glacier, tip: Point) -> List<CellId> {
   claim glacier.units() == old glacier.units()
   claim glacier.is_as_open_as(old glacier)
+  claim has_melted_only_near(tip, glacier, old glacier)
 
   icy = grid.cells_within(lick_radius, tip).filter(id => glacier.cells[id].ice > 0)
   for id in icy {
@@ -167,6 +184,7 @@ fn lick(edit glacier: Glacier, tip: Point) -> List<CellId> {
 fn refreeze(edit glacier: Glacier, tongue: Tongue, tick: Size) {
   claim glacier.units() == old glacier.units()
   claim if tongue.is_clear_of(old glacier) { tongue.is_clear_of(glacier) }
+  claim glacier.has_kept_ice_of(old glacier)
 
   for id in meltwater.due_to_freeze(glacier, tick) {
     is_by_the_tip = grid.center(id).is_within(lick_radius, tongue.tip())
