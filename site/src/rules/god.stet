@@ -76,8 +76,23 @@ fn find_patches() -> List<Patch> {
 
 pub fn lies_behind(cell: CellId) -> Bool { patches.any(patch => patch.cell == cell) }
 
-// How much of him has no ice in front of it, rounded down. He shows through water.
-pub fn percent_showing(glacier: Glacier) -> Int { percent_bare(patches, glacier) }
+// How many of his cells have no ice or rock in front of them. He shows through water.
+pub spec fn bare_cells(glacier: Glacier) -> Int {
+  patches.count(
+    patch => glacier.cells[patch.cell].ice == 0 and glacier.cells[patch.cell].ground != :rock
+  )
+}
+
+// Whether that's `percent` of them, rounded down.
+pub spec fn is_showing(percent: Int, glacier: Glacier) -> Bool {
+  percent * patches.size <= 100 * bare_cells(glacier) < (percent + 1) * patches.size
+}
+
+pub fn percent_showing(glacier: Glacier) -> Int {
+  claim is_showing(result, glacier)
+
+  percent_bare(patches, glacier)
+}
 
 pub fn percent_of_part(part: Part, glacier: Glacier) -> Int {
   percent_bare(patches.filter(patch => patch.part == part), glacier)

@@ -40,6 +40,9 @@ pub type Saga {
   // Every day that has ended has exactly one portrait.
   claim @portraits.size == if @phase is :dawn | :daylight(_) { @day - 1 } else { @day }
   claim every i in 0..@portraits.size { @portraits[i].day == i + 1 }
+  // A portrait's percentage is that of the ice which it keeps, and it never changes.
+  claim every portrait in @portraits { god.is_showing(portrait.percent, portrait.glacier) }
+  claim every method { @portraits.starts_with(old @portraits) }
 
 pub fn Saga.new(take world: World) -> Saga {
   proved require world.tongue.beads[0] == mouth
@@ -65,6 +68,16 @@ pub fn Saga.daylight_ticks_left(self) -> Int {
 }
 
 pub fn Saga.tick(edit self, intent: Intent) {
+  // A day ends when its light runs out or 90% of him is showing, and its portrait is of that
+  // moment.
+  spec earlier = old @portraits.size
+  claim if old @phase is :daylight(ticks_left) {
+    (@portraits.size > earlier)
+      == (ticks_left <= 1 or 10 * god.bare_cells(@world.glacier) >= 9 * god.patches.size)
+  }
+
+  claim if @portraits.size > earlier { @portraits[earlier].glacier.cells == @world.glacier.cells }
+
   match @phase {
     :dawn => if intent is :reach(_) { @phase = :daylight(day_ticks) }
     :daylight(ticks_left) => {
