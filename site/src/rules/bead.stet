@@ -41,10 +41,15 @@ pub fn fits(bead: Point, glacier: Glacier) -> Bool {
   true
 }
 
-// This ties `overlaps` to what it's meant to say.
+// The code and its claims share the helpers above, so these two say what those have to mean.
+pub proof fn beads_touch_when_their_rims_meet(a: Point, b: Point) {
+  claim are_touching(a, b)
+    == ((a.x - b.x) * (a.x - b.x) + (a.y - b.y) * (a.y - b.y) <= 4 * radius * radius)
+}
+
 pub proof fn no_point_of_a_clear_bead_is_in_ice(bead: Point, point: Point, glacier: Glacier) {
   require is_clear(bead, glacier) and point.is_within(radius, bead)
-  claim not glacier.is_solid(point.cell())
+  claim glacier.cells[point.cell()].ice == 0 and glacier.cells[point.cell()].ground != :rock
 
   id = point.cell()
   gap_is_nearest(bead.x, point.x)

@@ -1,11 +1,16 @@
 // How meltwater runs, and when it's ready to refreeze.
 import ./glacier { Cell, Glacier, capacity, rime_units }
-import ./grid { CellId, cell_count, neighbor }
+import ./grid { CellId, cell_count, columns, neighbor }
 
 // Moves all the water on by one tick. Lower cells go first, to make room for those above.
 pub fn flow(edit glacier: Glacier, tick: Size) {
   claim glacier.units() == old glacier.units()
   claim glacier.is_as_open_as(old glacier) and glacier.has_kept_ice_of(old glacier)
+
+  // Water is only poured into a cell that's next to its own, and never upward.
+  claim before Glacier.pour(_, from, to, _) {
+    -1 <= to % columns - from % columns <= 1 and 0 <= to / columns - from / columns <= 1
+  }
 
   // Water tries each side on alternate ticks, so that it favors neither.
   side = if tick % 2 == 0 { 1 } else { -1 }
