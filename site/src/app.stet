@@ -7,9 +7,14 @@ import ./game
 import ./gauges { Gauges, Legend, WaterCount }
 import ./pause { Pause }
 import ./preferences
+import ./rules/saga { Saga }
 import ./sounds { SoundSwitch }
 import ./stage { Stage }
 import ./words
+
+// Only the frame loop moves a day on, so its claims cover all of a day's ticks.
+claim never uses Saga.tick except [game.advance]
+claim never uses game.advance except [stage.animate]
 
 type Shortcut = pause | toggle_sound
 

@@ -2,6 +2,7 @@
 import ./controls
 import ./picture/ice { Layers }
 import ./preferences
+import ./rules/pace { Pace }
 import ./rules/saga { Saga }
 import ./rules/terrain { GlacierNumber, Terrain }
 import ./rules/world { ticks_per_second }
@@ -10,18 +11,15 @@ pub var glacier_number: GlacierNumber = preferences.glacier
 pub var saga = Saga(Terrain(@glacier_number).world())
 pub var layers = Layers(@saga.world.glacier, Terrain(@glacier_number).cold_pockets)
 pub var is_paused = false
+var pace = Pace()
 
-// The rules run at a fixed rate, whatever the screen's. This is the part of a tick that's left
-// over.
-var ticks_due = 0.0
-
+// Moves the game on for one frame.
 pub fn advance(seconds: F64) {
+  // However late the frame is, that's by a quarter of a second at most.
+  claim Saga.tick.calls.size <= ticks_per_second / 4
+
   if @is_paused { return }
-  @ticks_due += seconds * F64(ticks_per_second)
-  while @ticks_due >= 0.5 {
-    @saga.tick(controls.intent(@saga.world.tongue.tip()))
-    @ticks_due -= 1.0
-  }
+  for _ in 0..@pace.ticks_for(seconds) { @saga.tick(controls.intent(@saga.world.tongue.tip())) }
 }
 
 // A key that was held at sunset may have been let go in the dialog, where the game doesn't hear it.

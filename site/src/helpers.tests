@@ -28,6 +28,11 @@ pub fn is_pink(color: TestColor) -> Bool {
   color.r > 170 and color.r > color.g + 40 and color.b > color.g + 10
 }
 
+// This is the blue of cold flesh, and not the violet of a cold pocket.
+pub fn is_blue(color: TestColor) -> Bool {
+  color.b > 190 and color.b > color.r + 90 and color.g > color.r + 25 and color.b > color.g + 35
+}
+
 // A low frame rate makes a test quicker, and the rules run at their own rate anyway.
 pub fn open_game() -> BrowserTab {
   tab = open_tab("/")

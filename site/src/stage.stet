@@ -19,13 +19,14 @@ pub view Stage() {
 }
 
 fn animate(canvas: HTMLCanvasElement) {
+  // The game never moves on twice without being drawn.
+  claim before game.advance(_) { game.advance.calls.size == scene.draw.calls.size }
+
   pen = canvas.get_context("2d") else return
   var last_frame = await Window.next_frame()
   loop {
     now = await Window.next_frame()
-
-    // A hidden tab gets no frames, so a long gap counts as a short one.
-    game.advance(min(now - last_frame, 250.0) / 1000.0)
+    game.advance((now - last_frame) / 1000.0)
     last_frame = now
     match_screen(canvas)
     is_still = Window.matches_media("(prefers-reduced-motion: reduce)")

@@ -68,6 +68,8 @@ pub fn Saga.daylight_ticks_left(self) -> Int {
 }
 
 pub fn Saga.tick(edit self, intent: Intent) {
+  claim @world.ticks <= old @world.ticks + 1
+
   // A day ends when its light runs out or 90% of him is showing, and its portrait is of that
   // moment.
   spec earlier = old @portraits.size
