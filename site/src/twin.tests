@@ -1,0 +1,33 @@
+// Plays the page and the bare rules side by side, so that a test can compare the picture with them.
+import test_tabs { BrowserTab, open_tab, wait }
+import ./helpers { point_at }
+import ./rules/grid { Point, vector }
+import ./rules/saga { Saga }
+import ./rules/terrain { Terrain }
+import ./rules/world { Intent }
+
+pub data Twin { tab: BrowserTab, saga: Saga, intent: Intent = :pull_back }
+
+pub fn Twin.new() -> Twin {
+  tab = open_tab("/")
+  tab.set_frame_rate(4)
+  wait(1s)
+  Twin { tab, saga: Saga(Terrain(1).world()) }
+}
+
+pub fn Twin.hold_at(edit self, x: F64, y: F64) {
+  point_at(@tab, x, y)
+  if @intent == :pull_back { @tab.pointer_down() }
+  @intent = :reach(Point.near(vector(x, y)))
+}
+
+pub fn Twin.let_go(edit self) {
+  @tab.pointer_up()
+  @intent = :pull_back
+}
+
+// Each frame is a quarter of a second.
+pub fn Twin.play_frames(edit self, frames: Int) {
+  wait(250ms * frames)
+  for _ in 0..15 * frames { @saga.tick(@intent) }
+}
