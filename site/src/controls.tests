@@ -1,4 +1,4 @@
-import test_tabs { wait }
+import test_tabs { BrowserTab, css, role, wait }
 import ./helpers { color_at, hold_at, is_pink, on_screen, open_game, point_at, stage }
 
 with test_tabs
@@ -23,15 +23,51 @@ test "the tip follows a held pointer, and letting go leaves an empty tunnel" {
   expect color_at(tab, 226.0, 284.0).g < 70
 }
 
-test "the arrow keys steer the tip, and it comes home when they're let go" {
+test "each arrow key steers the tip its own way, and it comes home when that's let go" {
   set_time_limit(120s)
   tab = open_game()
-  tab.key_down("right")
-  wait(1s)
-  expect is_pink(color_at(tab, 500.0, 220.0))
-  tab.key_up("right")
-  wait(2s)
-  expect not is_pink(color_at(tab, 500.0, 220.0))
+
+  // Going down, the tip slides a little to the left as it meets the ice.
+  ways = [
+    ("right", 500.0, 220.0), ("left", 100.0, 220.0), ("up", 262.0, 30.0), ("down", 254.0, 290.0),
+  ]
+  for (key, x, y) in ways {
+    tab.key_down(key)
+    wait(1s)
+    expect is_pink(color_at(tab, x, y))
+    tab.key_up(key)
+    wait(2s)
+    expect not is_pink(color_at(tab, x, y))
+  }
+}
+
+fn is_home(tab: BrowserTab) -> Bool { tab.has_text(role(:status), "lick again") }
+
+test "the tongue is let go when the window loses the focus, whether a key or the pointer held it" {
+  set_time_limit(120s)
+  tab = open_game()
+  for is_by_key in [true, false] {
+    if is_by_key { tab.key_down("right") } else { hold_at(tab, 500.0, 200.0) }
+    wait(1s)
+    expect not is_home(tab)
+    tab.hide()
+    tab.show()
+    wait(2s)
+    expect is_home(tab)
+  }
+}
+
+test "the browser's own shortcuts with an arrow don't start the day" {
+  set_time_limit(120s)
+  tab = open_game()
+  for modifier in ["alt", "ctrl", "meta"] {
+    tab.key_down(modifier)
+    tab.key_down("down")
+    wait(1.4s)
+    tab.key_up("down")
+    tab.key_up(modifier)
+    expect tab.texts(css(".daylight dd")) == ["40 s"]
+  }
 }
 
 test "on a phone a second finger doesn't take the tongue, and an interrupted touch lets it go" {
