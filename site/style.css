@@ -133,6 +133,9 @@ dialog.evening {
 }
 
 @media (max-height: 560px) and (orientation: landscape) {
+  /* Here the advice is taller than the bedrock, so over the picture it could hide the tongue. */
+  main { grid-template: "stage" minmax(0, 1fr) "advice" 1.2rem "footer" auto / minmax(0, 1fr); }
+  .advice { grid-area: advice; padding-block: 0; }
   .gauge dt, main > footer { font-size: 0.7rem; }
   .gauge dd { font-size: 0.9rem; }
   .water-count { display: none; }

@@ -1,5 +1,7 @@
 import test_tabs { css, open_tab, wait }
 import ./helpers { color_at, hold_at, on_screen, stage, open_game }
+import ./rules/bead
+import ./rules/grid
 import ./rules/terrain { Terrain }
 
 with test_tabs
@@ -52,5 +54,18 @@ test "the page fits, and the gauges keep off the cow, in a window of any shape" 
     header = tab.bounding_box(css("header"))
     (ear, _) = on_screen(tab, 360.0, 80.0)
     expect header.x > ear or not header.overlaps(tab.bounding_box(stage()))
+  }
+}
+
+test "the advice can't hide a stretch that lies on the glacier's floor" {
+  set_time_limit(120s)
+  lowest =
+    Terrain(1).world().glacier.cells.find_last_where(cell => cell.ice > 0) else panic("there's ice")
+  bead_y = F64(grid.center(lowest).y + grid.cell_size / 2 - bead.radius) / 10.0
+  tab = open_game()
+  for (width, height) in [(360, 700), (1280, 800), (1024, 570), (844, 390), (568, 320)] {
+    tab.resize(width, height)
+    (_, y) = on_screen(tab, 480.0, bead_y)
+    expect tab.bounding_box(css(".advice")).y > tab.bounding_box(stage()).y + y
   }
 }
