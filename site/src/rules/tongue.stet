@@ -36,6 +36,10 @@ pub fn Tongue.overlaps(self, id: grid.CellId) -> Bool { @beads.any(it => bead.ov
 // Whether one bead at `place` could stand in for those in `from..to`. That range may be empty.
 fn Tongue.has_room(self, place: Point, from: Int, to: Int) -> Bool {
   require 1 <= from <= to <= @beads.size
+  claim if result {
+    (every i in 0..from { are_touching(@beads[i], place) == (i == from - 1) })
+      and every i in to..@beads.size { are_touching(place, @beads[i]) == (i == to) }
+  }
 
   for i in 0..from {
     if are_touching(@beads[i], place) != (i == from - 1) { return false }
@@ -113,6 +117,17 @@ pub fn Tongue.merge(edit self, index: Int, place: Point, glacier: Glacier) -> Bo
   prove every i in index + 2..@beads.size { are_touching(@beads[i - 1], @beads[i]) }
   prove every i in index + 1..@beads.size { are_touching(@beads[i - 1], @beads[i]) }
   prove every i in 1..index + 1 { are_touching(@beads[i - 1], @beads[i]) }
+
+  // Others are still apart: those before the new bead, that bead, and those beyond it.
+  prove every i in 0..index { @beads[i] == (old @beads)[i] }
+  prove every j in 0..index + 1 {
+    every i in 0..j - 1 { not are_touching(@beads[i], @beads[j]) }
+  }
+
+  prove every j in index + 1..@beads.size {
+    every i in 0..j - 1 { not are_touching(@beads[i], @beads[j]) }
+  }
+
   true
 }
 
