@@ -33,3 +33,8 @@ test "refrozen ice grips the tongue, and the old rime doesn't" {
   expect not is_gripped(tip, with_column(16, Cell { ice: 12 }))
   expect not is_gripped(tip, with_column(16, Cell { has_refrozen: true }))
 }
+
+test "refrozen ice chills just the stretch that it grips" {
+  wall = with_column(16, Cell { ice: 40, has_refrozen: true })
+  expect gains(short_tongue(), wall, false, 0)[..5] == [-54, -24, -24, -24, 900]
+}

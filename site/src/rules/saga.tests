@@ -1,4 +1,5 @@
 import ./flesh
+import ./glacier { Cell }
 import ./grid { Point }
 import ./player { Player }
 import ./terrain { Terrain }
@@ -31,6 +32,25 @@ test "a night frees a stuck tongue and freezes the pools, and can't be slept twi
 
   // A film of 11 units is too thin to freeze, and a ripple can add one to it for a tick.
   expect saga.world.glacier.cells.all(cell => cell.water <= 12)
+}
+
+// A flooded channel through rock, which runs right from the mouth and then down to a cold pocket.
+fn long_channel(at: Point) -> Cell {
+  is_open = 1800 < at.y < 2600 or (at.x > 8800 and at.y > 1800)
+  if not is_open { return Cell { ground: :rock } }
+  Cell { water: 40, chill: if at.y > 7000 { 100 } else { 0 } }
+}
+
+test "a night is long enough to bring home a long tongue that's stuck and iced in" {
+  var far =
+    World(Glacier(id => long_channel(grid.center(id))), mouth) else panic("the mouth is open")
+  while not far.flesh.is_stuck() {
+    far.tick(:reach(Point { x: 9200, y: if far.tongue.tip().x < 9000 { 2200 } else { 7800 } }))
+  }
+
+  expect far.tongue.beads.size >= 65
+  for _ in 0..night_ticks { far.tick(:pull_back) }
+  expect far.tongue.is_home() and far.flesh.coldest() == flesh.blood_heat
 }
 
 test "there are three days and no more" {

@@ -35,6 +35,14 @@ test "salt gives way at least twice as fast as plain ice, and rock not at all" {
   expect depths[0] > 400 and depths[1] > 2 * depths[0] and depths[2] < 0
 }
 
+test "a pool that has refrozen is slower to lick through than the old ice" {
+  var old_ice = rime(), new_ice = world_of(_ => Cell { ice: glacier.capacity, has_refrozen: true })
+  old_ice.hold(1000, 7000, 180)
+  new_ice.hold(1000, 7000, 180)
+  (old_depth, new_depth) = (old_ice.tongue.tip().y - 800, new_ice.tongue.tip().y - 800)
+  expect 0 < new_depth < old_depth * 3 / 4
+}
+
 test "the tongue sticks in the cold band and nowhere else, and then can't be moved" {
   var world = cold_band()
   while not world.flesh.is_stuck() { world.hold(1000, 4000, 1) }
