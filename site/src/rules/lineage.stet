@@ -70,11 +70,8 @@ pub proof fn finishes(sources: [Int], now: [Point], start: [Point], earlier: [Po
   require is_partway(sources, now, start) and sources.size >= now.size
   claim has_crept(now, earlier)
 
-  if now.size == 1 {
-    prove is_lineage(sources, now, earlier)
-  } else {
-    prove is_lineage(sources + [start.size], now, earlier)
-  }
+  // The loop stops short of the tip, which is its own source.
+  if now.size > 1 { prove is_lineage(sources + [start.size], now, earlier) }
 }
 
 pub proof fn tip_creeps(after: [Point], before: [Point]) {

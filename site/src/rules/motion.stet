@@ -101,8 +101,9 @@ pub fn slither(edit tongue: Tongue, glacier: Glacier, tick: Size) {
   spec var sources: List<Int> = [0, 1]
   var index = 1
   while index < tongue.beads.size - 1 {
+    // The beads before `index` have each moved once, and the rest are where they were.
     invariant sources.size == index + 1
-    invariant lineage.is_partway(sources, tongue.beads, old tongue.beads)
+      and lineage.is_partway(sources, tongue.beads, old tongue.beads)
 
     spec before = tongue.beads
     settle(edit tongue, index, glacier, tick)
