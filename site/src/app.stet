@@ -8,9 +8,11 @@ import ./gauges { Gauges, Legend, WaterCount }
 import ./pause { Pause }
 import ./preferences
 import ./rules/saga { Saga }
-import ./sounds { SoundSwitch }
+import ./sounds { SoundSwitch, Speaker, Synthesizer }
 import ./stage { Stage }
 import ./words
+
+with Speaker = Synthesizer {}
 
 // Only the frame loop moves a day on, so its claims cover all of a day's ticks.
 claim never uses Saga.tick except [game.advance]

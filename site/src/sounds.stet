@@ -8,13 +8,13 @@ import ./rules/saga { Saga }
 import ./rules/world { World }
 
 // A cue that repeats plays for as long as it applies, and any other plays as it begins.
-table Cue | repeats: Bool {
-  slurp   | true
-  salt    | true
-  shiver  | true
-  moo     | false
-  sunset  | false
-  fanfare | false
+pub table Cue | repeats: Bool {
+  slurp       | true
+  salt        | true
+  shiver      | true
+  moo         | false
+  sunset      | false
+  fanfare     | false
 }
 
 fn cue_for(saga: Saga) -> Cue? {
@@ -50,9 +50,20 @@ task accompany {
   loop {
     await sleep(130ms)
     current = cue_for(game.saga)
-    if current is some(cue) and (cue.repeats or current != previous) { play(cue) }
+    if current is some(cue) and (cue.repeats or current != previous) { Speaker.play(cue) }
     previous = current
   }
+}
+
+// This is a port so that a test can hear what's played.
+pub port Speaker {
+  play(cue: Cue)
+}
+
+pub data Synthesizer {}
+
+pub Synthesizer is Speaker {
+  fn play(self, cue: Cue) { synthesize(cue) }
 }
 
 // A tone's pitch slides from `pitch` to `bend` times that. Times are in seconds.
@@ -65,7 +76,7 @@ data Tone {
   wave: OscillatorType = :sine,
 }
 
-fn play(cue: Cue) {
+fn synthesize(cue: Cue) {
   match cue {
     :slurp =>
       sound(Tone { pitch: 150.0 + F64(Random.below(140)), bend: 2.4, length: 0.12, volume: 0.08 })

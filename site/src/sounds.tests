@@ -1,5 +1,5 @@
-import test_tabs
-import ./helpers { open_game }
+import test_tabs { wait }
+import ./helpers { hold_at, open_game }
 import ./rules/grid { Point }
 import ./rules/terrain { Terrain }
 
@@ -22,4 +22,26 @@ test "sound stays off after a reload, until M turns it on" with test_tabs {
   expect tab.attribute("Sound", "aria-pressed") == "false"
   tab.press("m")
   expect tab.attribute("Sound", "aria-pressed") == "true"
+}
+
+type FakeSpeaker {}
+
+FakeSpeaker is Speaker {
+  fn play(self, _cue: Cue) {}
+}
+
+fn heard_in(time: Duration) -> List<Cue> {
+  earlier = Speaker.play.calls.size
+  wait(time)
+  Speaker.play.calls[earlier..].map(call => call.args.cue)
+}
+
+test "licking is heard until the sound is switched off" with test_tabs, Speaker = FakeSpeaker {} {
+  set_time_limit(120s)
+  tab = open_game()
+  expect heard_in(1s).is_empty()
+  hold_at(tab, 120.0, 600.0)
+  expect heard_in(1s).has(:slurp)
+  tab.press("m")
+  expect heard_in(1s).is_empty()
 }
