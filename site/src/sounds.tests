@@ -45,3 +45,13 @@ test "licking is heard until the sound is switched off" with test_tabs, Speaker 
   tab.press("m")
   expect heard_in(1s).is_empty()
 }
+
+test "a tab that's hidden during a lick goes quiet" with test_tabs, Speaker = FakeSpeaker {} {
+  set_time_limit(120s)
+  tab = open_game()
+  hold_at(tab, 120.0, 600.0)
+  expect heard_in(1s).has(:slurp)
+  tab.hide()
+  wait(200ms)
+  expect heard_in(1m).size == 0
+}
