@@ -1,4 +1,4 @@
-import test_tabs { wait }
+import test_tabs { role, wait }
 import ./helpers { hold_at, open_game }
 import ./rules/grid { Point }
 import ./rules/terrain { Terrain }
@@ -54,4 +54,29 @@ test "a tab that's hidden during a lick goes quiet" with test_tabs, Speaker = Fa
   tab.hide()
   wait(200ms)
   expect heard_in(1m).size == 0
+}
+
+test "a stopped game is silent, and moos just once" with test_tabs, Speaker = FakeSpeaker {} {
+  set_time_limit(120s)
+  tab = open_game()
+  pocket = Terrain(1).cold_pockets[0].middle
+  var heard = List<Cue>()
+
+  // It's stopped in both ways at each stage of a lick. These are words from the stage's advice.
+  for advice in ["Follow the salt", "turning blue", "Frozen fast", "Free again"] {
+    hold_at(tab, pocket.x, pocket.y)
+    while not tab.has_text(role(:status), advice) { heard += heard_in(200ms) }
+
+    tab.hide()
+    heard += heard_in(200ms)
+    expect heard_in(400ms) == []
+    tab.show()
+
+    tab.press("p")
+    expect heard_in(400ms) == []
+    tab.pointer_up()
+    tab.press("escape")
+  }
+
+  expect heard.has(:slurp) and heard.has(:shiver) and heard.count(cue => cue == :moo) == 1
 }
