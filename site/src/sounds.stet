@@ -44,11 +44,15 @@ pub view SoundSwitch() {
 }
 
 task accompany {
-  run while preferences.has_sound and not game.is_paused
+  run while preferences.has_sound
 
   var previous: Cue? = none
   loop {
+    ticks = game.saga.world.ticks
     await sleep(130ms)
+
+    // A game that's standing still is silent. Timers go on in a hidden tab, though frames don't.
+    if game.is_paused or game.saga.world.ticks == ticks { continue }
     current = cue_for(game.saga)
     if current is some(cue) and (cue.repeats or current != previous) { Speaker.play(cue) }
     previous = current
