@@ -80,3 +80,13 @@ test "a stopped game is silent, and moos just once" with test_tabs, Speaker = Fa
 
   expect heard.has(:slurp) and heard.has(:shiver) and heard.count(cue => cue == :moo) == 1
 }
+
+test "holding M down switches the sound once" with test_tabs {
+  set_time_limit(120s)
+  tab = open_game()
+  tab.key_down("m")
+  for _ in 0..3 {
+    tab.key_repeat("m")
+    expect tab.attribute("Sound", "aria-pressed") == "false"
+  }
+}
