@@ -69,3 +69,20 @@ test "the advice can't hide a stretch that lies on the glacier's floor" {
     expect tab.bounding_box(css(".advice")).y > tab.bounding_box(stage()).y + y
   }
 }
+
+test "each shortcut runs once for a press, however long its key is held" {
+  set_time_limit(120s)
+  tab = open_game()
+  for command in commands {
+    before = tab.screen()
+    tab.key_down(command.keys)
+    expect tab.screen() != before
+
+    // An open dialog would keep the repeats from the page.
+    tab.press("escape")
+    after = tab.screen()
+    tab.key_repeat(command.keys)
+    expect tab.screen() == after
+    tab.key_up(command.keys)
+  }
+}
