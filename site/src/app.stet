@@ -28,7 +28,8 @@ const commands = [
 var listener = shortcuts.Listener()
 
 fn press_key(event: KeyEvent) {
-  match @listener.press(event, commands) {
+  shortcut = if event.repeat { none } else { @listener.press(event, commands) }
+  match shortcut {
     some(:pause) => game.pause()
     some(:toggle_sound) => preferences.toggle_sound()
     else => controls.key_down(event)
