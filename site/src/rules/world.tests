@@ -43,6 +43,17 @@ test "a pool that has refrozen is slower to lick through than the old ice" {
   expect 0 < new_depth < old_depth * 3 / 4
 }
 
+fn ticks_to_melt(cell: Cell) -> Int {
+  below_mouth = Point { x: 1000, y: 840 }
+  var world = world_of(at => if at == below_mouth { cell } else { Cell {} })
+  while world.glacier.is_solid(below_mouth.cell()) { world.hold(mouth.x, mouth.y, 1) }
+  world.ticks
+}
+
+test "a shallow pool that has refrozen is no quicker to lick than the old ice" {
+  expect ticks_to_melt(Cell { ice: 14, has_refrozen: true }) >= ticks_to_melt(Cell { ice: 12 })
+}
+
 test "the tongue sticks in the cold band and nowhere else, and then can't be moved" {
   var world = cold_band()
   while not world.flesh.is_stuck() { world.hold(1000, 4000, 1) }
