@@ -54,6 +54,17 @@ test "a shallow pool that has refrozen is no quicker to lick than the old ice" {
   expect ticks_to_melt(Cell { ice: 14, has_refrozen: true }) >= ticks_to_melt(Cell { ice: 12 })
 }
 
+test "refreezing never makes a cell quicker to lick, and nor does more ice" {
+  for ground in [Ground.plain, :salt] {
+    var times: List<Int> = [ticks_to_melt(Cell { ice: rime_units, ground })]
+    for ice in rime_units..=glacier.capacity {
+      times.push(ticks_to_melt(Cell { ice, ground, has_refrozen: true }))
+    }
+
+    expect times == times.sorted()
+  }
+}
+
 test "the tongue sticks in the cold band and nowhere else, and then can't be moved" {
   var world = cold_band()
   while not world.flesh.is_stuck() { world.hold(1000, 4000, 1) }
