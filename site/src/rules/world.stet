@@ -1,7 +1,7 @@
 // The ice, the tongue and its warmth, advancing together. The page's three rules are claimed here.
 import ./bead
 import ./flesh { Flesh, blue_point, degree, fastest_cooling }
-import ./glacier { Glacier, Ground, Units }
+import ./glacier { Glacier, Ground, Units, rime_units }
 import ./grid { CellId, Point, cell_count }
 import ./heat
 import ./lineage
@@ -157,9 +157,9 @@ fn World.next_breath(self) -> Size? {
   }
 }
 
-// How many units a lick melts in a tick. Refrozen ice can hold three times as many, so it's
-// slowest.
-table melting_rate(ground: Ground, has_refrozen: Bool) -> Units {
+// How many units a lick melts in a tick. Refrozen ice can hold three times as many as rime. It has
+// to be thinned to rime first, so it's slower.
+table melting_rate(ground: Ground, is_denser_than_rime: Bool) -> Units {
   :plain | false => 1
   :plain | true  => 2
   :salt  | _     => 6
@@ -174,7 +174,7 @@ fn lick(edit glacier: Glacier, tip: Point) -> List<CellId> {
 
   icy = grid.cells_within(lick_radius, tip).filter(id => glacier.cells[id].ice > 0)
   for id in icy {
-    glacier.melt(id, melting_rate(glacier.cells[id].ground, glacier.cells[id].has_refrozen))
+    glacier.melt(id, melting_rate(glacier.cells[id].ground, glacier.cells[id].ice > rime_units))
   }
 
   icy
