@@ -110,3 +110,22 @@ test "three lazy days leave him asleep, and each portrait keeps its own day's ic
   tab.reload()
   expect tab.texts(css(".water-count")) == second_count
 }
+
+fn let_day_pass(tab: BrowserTab) {
+  tab.key_down("right")
+  wait(500ms)
+  tab.key_up("right")
+  wait(43s)
+}
+
+test "a game that's finished in an old tab doesn't undo the progress made in another" {
+  set_time_limit(10m)
+  tab = open_slow_game()
+  tab.store(:local, "preferences", `{"glacier":7,"has_sound":true}`)
+  for button in ["Begin day 2", "Begin day 3", "Next glacier"] {
+    let_day_pass(tab)
+    tab.click(button)
+  }
+
+  expect tab.stored(:local, "preferences") == `{"glacier":7,"has_sound":true}`
+}
