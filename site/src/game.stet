@@ -4,7 +4,7 @@ import ./picture/ice { Layers }
 import ./preferences
 import ./rules/pace { Pace }
 import ./rules/saga { Saga }
-import ./rules/terrain { GlacierNumber, Terrain }
+import ./rules/terrain { GlacierNumber, Terrain, glacier_after }
 import ./rules/world { ticks_per_second }
 
 pub var glacier_number: GlacierNumber = preferences.glacier
@@ -37,8 +37,8 @@ pub fn start_over() {
 }
 
 pub fn start_next_glacier() {
-  @glacier_number = GlacierNumber.of(@glacier_number + 1) else 1
-  preferences.remember_glacier(@glacier_number)
+  preferences.finish_glacier(@glacier_number)
+  @glacier_number = glacier_after(@glacier_number)
   start_over()
 }
 

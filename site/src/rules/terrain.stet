@@ -6,7 +6,10 @@ import ./god
 import ./grid { CellId, Point, Vector, vector }
 import ./world { World }
 
-pub type GlacierNumber = Int where 1 <= it <= 9999
+pub const last_glacier = 9999
+pub type GlacierNumber = Int where 1 <= it <= last_glacier
+
+pub fn glacier_after(number: GlacierNumber) -> GlacierNumber { number % last_glacier + 1 }
 
 pub const mouth = Point { x: 2620, y: 2160 }
 
