@@ -10,7 +10,7 @@ fn Preferences.finish_glacier(edit self, finished: GlacierNumber) {
   // No progress is lost, even if another tab has got further.
   claim if finished < last_glacier { @glacier == max(old @glacier, finished + 1) }
 
-  @glacier = glacier_after(finished)
+  if finished >= @glacier { @glacier = glacier_after(finished) }
 }
 
 live saved = storage.slot("preferences", Preferences {})
