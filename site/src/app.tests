@@ -1,4 +1,4 @@
-import test_tabs { css, open_tab, wait }
+import test_tabs { BoundingBox, BrowserTab, css, open_tab, wait }
 import ./helpers { color_at, hold_at, on_screen, stage, open_game }
 import ./rules/bead
 import ./rules/grid
@@ -68,6 +68,21 @@ test "the advice can't hide a stretch that lies on the glacier's floor" {
     (_, y) = on_screen(tab, 480.0, bead_y)
     expect tab.bounding_box(css(".advice")).y > tab.bounding_box(stage()).y + y
   }
+}
+
+// Where a band across the whole world is in the window.
+fn band(tab: BrowserTab, top: F64, bottom: F64) -> BoundingBox {
+  canvas = tab.bounding_box(stage())
+  (x, y) = on_screen(tab, 0.0, top)
+  (far_x, far_y) = on_screen(tab, 960.0, bottom)
+  BoundingBox { x: canvas.x + x, y: canvas.y + y, width: far_x - x, height: far_y - y }
+}
+
+test "on a phone on its side, no gauge covers a tongue that lies on top of the ice" {
+  set_time_limit(120s)
+  tab = open_game()
+  tab.resize(568, 320)
+  expect tab.bounding_boxes(css(".bar")).count(bar => bar.overlaps(band(tab, 230.0, 250.0))) == 0
 }
 
 test "each shortcut runs once for a press, however long its key is held" {
