@@ -85,6 +85,23 @@ test "on a phone on its side, no gauge covers a tongue that lies on top of the i
   expect tab.bounding_boxes(css(".bar")).count(bar => bar.overlaps(band(tab, 230.0, 250.0))) == 0
 }
 
+test "in a window of any size, the gauges keep off the ice and can't hide a stretch in the sky" {
+  set_time_limit(120s)
+  tab = open_game()
+  var hiding = List<(Int, Int)>()
+  for width in [320, 480, 568, 667, 844, 1280, 1920] {
+    for height in [280, 320, 390, 560, 561, 700, 1000] {
+      tab.resize(width, height)
+      tongue_width = band(tab, 0.0, 20.0).height
+      is_thin = tab.bounding_boxes(css(".bar")).all(bar => bar.height < tongue_width / 2.0)
+      kept_clear = band(tab, if is_thin { 230.0 } else { 0.0 }, 800.0)
+      if tab.bounding_box(css("header")).overlaps(kept_clear) { hiding.push((width, height)) }
+    }
+  }
+
+  expect hiding == []
+}
+
 test "each shortcut runs once for a press, however long its key is held" {
   set_time_limit(120s)
   tab = open_game()
