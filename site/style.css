@@ -133,8 +133,11 @@ dialog.evening {
 }
 
 @media (max-height: 560px) and (orientation: landscape) {
-  /* Here the advice is taller than the bedrock, so over the picture it could hide the tongue. */
-  main { grid-template: "stage" minmax(0, 1fr) "advice" 1.2rem "footer" auto / minmax(0, 1fr); }
+  /* Here the picture is so small that the advice or a gauge over it could hide the tongue. */
+  main { grid-template: "stage header" minmax(0, 1fr) "advice advice" 1.2rem "footer footer" auto / minmax(0, 1fr) auto; }
+  main > header { grid-area: header; width: 7rem; margin: 0.4rem 0.75rem 0; }
+  h1 { font-size: 1rem; line-height: 1.1; }
+  .gauges { grid-template-columns: 1fr; gap: 0.2rem; }
   .advice { grid-area: advice; padding-block: 0; }
   .gauge dt, main > footer { font-size: 0.7rem; }
   .gauge dd { font-size: 0.9rem; }
