@@ -129,3 +129,16 @@ test "a game that's finished in an old tab doesn't undo the progress made in ano
 
   expect tab.stored(:local, "preferences") == `{"glacier":7,"has_sound":true}`
 }
+
+test "the last evening can be read from its top on a phone on its side" {
+  set_time_limit(10m)
+  tab = open_slow_game()
+  for day in 1..=3 {
+    if day > 1 { tab.click("Begin day {day}") }
+    let_day_pass(tab)
+  }
+
+  tab.resize(568, 320)
+  tab.scroll_by(css("dialog"), 0.0, -2000.0)
+  expect tab.bounding_box(css(".account")).y >= tab.bounding_box(css("dialog")).y
+}
