@@ -130,15 +130,30 @@ test "a game that's finished in an old tab doesn't undo the progress made in ano
   expect tab.stored(:local, "preferences") == `{"glacier":7,"has_sound":true}`
 }
 
-test "the last evening can be read from its top on a phone on its side" {
+// The windows in which part of the open dialog is above or left of its edge, beyond any scrolling.
+fn windows_that_cut_dialog(tab: BrowserTab) -> List<(Int, Int)> {
+  var cutting = List<(Int, Int)>()
+  for (width, height) in [(320, 480), (480, 280), (568, 320), (667, 280), (844, 390), (720, 580)] {
+    tab.resize(width, height)
+    tab.scroll_by(css("dialog"), -2000.0, -2000.0)
+    edge = tab.bounding_box(css("dialog"))
+    if tab.bounding_boxes(css("dialog > *")).any(part => part.x < edge.x or part.y < edge.y) {
+      cutting.push((width, height))
+    }
+  }
+
+  cutting
+}
+
+test "the help and each evening can be read from the top, on any phone" {
   set_time_limit(10m)
   tab = open_slow_game()
+  tab.press("p")
+  expect windows_that_cut_dialog(tab) == []
+  tab.press("escape")
   for day in 1..=3 {
     if day > 1 { tab.click("Begin day {day}") }
     let_day_pass(tab)
+    expect windows_that_cut_dialog(tab) == []
   }
-
-  tab.resize(568, 320)
-  tab.scroll_by(css("dialog"), 0.0, -2000.0)
-  expect tab.bounding_box(css(".account")).y >= tab.bounding_box(css("dialog")).y
 }
