@@ -103,7 +103,7 @@ dialog.pause b { color: var(--gold); }
 
 dialog.evening {
   display: flex;
-  align-items: center;
+  align-items: safe center;
   gap: 1rem 2rem;
   width: fit-content;
   max-width: 94vw;
