@@ -35,6 +35,8 @@ pub type Saga {
 }
   // The tongue always starts at the place where the cow's mouth is drawn.
   claim @world.tongue.beads[0] == mouth
+  // Each day starts with the tongue at home, and warm.
+  claim if @phase == :dawn { @world.is_rested() }
   // No part of a day or a night changes the total units of water.
   claim every method { @world.glacier.units() == old @world.glacier.units() }
   // Every day that has ended has exactly one portrait.
@@ -45,7 +47,7 @@ pub type Saga {
   claim every method { @portraits.starts_with(old @portraits) }
 
 pub fn Saga.new(take world: World) -> Saga {
-  proved require world.tongue.beads[0] == mouth
+  proved require world.tongue.beads[0] == mouth and world.is_rested()
 
   Saga { world }
 }
@@ -104,6 +106,9 @@ pub fn Saga.tick(edit self, intent: Intent) {
 pub fn Saga.sleep(edit self) {
   // Nothing melts in the night.
   claim @world.glacier.has_kept_ice_of(old @world.glacier)
+
+  // A night isn't drawn, so the tongue mustn't be out in it, where it could stick unseen.
+  claim before World.tick(world, _) { world.is_rested() }
 
   if @phase != :night or @is_over() { return }
   for _ in 0..night_ticks { @world.tick(:pull_back) }

@@ -51,7 +51,7 @@ fn scatter(sites: [(F64, F64)], spread: F64, edit rng: random.Rng) -> List<Circl
 }
 
 pub fn Terrain.world(self) -> World {
-  claim result.tongue.beads == [mouth]
+  claim result.tongue.beads == [mouth] and result.is_rested()
 
   World(Glacier(id => @cell_at(id)), mouth) else panic("the mouth is above the ice")
 }

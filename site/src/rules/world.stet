@@ -1,6 +1,6 @@
 // The ice, the tongue and its warmth, advancing together. The page's three rules are claimed here.
 import ./bead
-import ./flesh { Flesh, blue_point, degree, fastest_cooling }
+import ./flesh { Flesh, blood_heat, blue_point, degree, fastest_cooling }
 import ./glacier { Glacier, Ground, Units, rime_units }
 import ./grid { CellId, Point, cell_count }
 import ./heat
@@ -55,6 +55,10 @@ pub fn World.new(take glacier: Glacier, mouth: Point) -> World? {
 
   if not bead.fits(mouth, glacier) { return none }
   World { glacier, tongue: Tongue(mouth) }
+}
+
+pub spec fn World.is_rested(self) -> Bool {
+  @tongue.is_home() and every temperature in @flesh.temperatures { temperature == blood_heat }
 }
 
 pub fn World.is_breathing(self) -> Bool { @breath_ticks is not none }
