@@ -8,6 +8,7 @@ import ./gauges { Gauges, Legend, WaterCount }
 import ./pause { Pause }
 import ./preferences
 import ./rules/saga { Saga }
+import ./rules/world { World }
 import ./sounds { SoundSwitch, Speaker, Synthesizer }
 import ./stage { Stage }
 import ./words
@@ -17,6 +18,9 @@ with Speaker = Synthesizer {}
 // Only the frame loop moves a day on, so its claims cover all of a day's ticks.
 claim never uses Saga.tick except [game.advance]
 claim never uses game.advance except [stage.animate]
+
+// Only a night can bring the tongue home all at once.
+claim never uses World.rest except [Saga.sleep]
 
 type Shortcut = pause | toggle_sound
 

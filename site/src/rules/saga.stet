@@ -11,7 +11,7 @@ const dusk_ticks = 2 * ticks_per_second
 // The dusk on which the god wakes is longer.
 pub const waking_ticks = 4 * ticks_per_second
 
-// This is long enough for a stuck tongue to come home, and for the pools to freeze.
+// This is long enough for the pools to freeze.
 const night_ticks = 30 * ticks_per_second
 
 // The god wakes as soon as this much of him is showing.
@@ -104,6 +104,9 @@ pub fn Saga.tick(edit self, intent: Intent) {
 
 // Passes the night, if there's another day to come.
 pub fn Saga.sleep(edit self) {
+  // It can't cut a day or a dusk short.
+  claim if old @phase != :night { identical(self, old self) }
+
   // Nothing melts in the night.
   claim @world.glacier.has_kept_ice_of(old @world.glacier)
 
@@ -111,7 +114,13 @@ pub fn Saga.sleep(edit self) {
   claim before World.tick(world, _) { world.is_rested() }
 
   if @phase != :night or @is_over() { return }
-  for _ in 0..night_ticks { @world.tick(:pull_back) }
+  @world.rest()
+  for _ in 0..night_ticks {
+    invariant @world.is_rested()
+
+    @world.tick(:pull_back)
+  }
+
   @day += 1
   @phase = :dawn
 }

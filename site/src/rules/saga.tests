@@ -41,7 +41,7 @@ fn long_channel(at: Point) -> Cell {
   Cell { water: 40, chill: if at.y > 7000 { 100 } else { 0 } }
 }
 
-test "a night is long enough to bring home a long tongue that's stuck and iced in" {
+test "her breath needs under half a minute for a long tongue that's stuck and iced in" {
   var far =
     World(Glacier(id => long_channel(grid.center(id))), mouth) else panic("the mouth is open")
   while not far.flesh.is_stuck() {
@@ -49,7 +49,7 @@ test "a night is long enough to bring home a long tongue that's stuck and iced i
   }
 
   expect far.tongue.beads.size >= 65
-  for _ in 0..night_ticks { far.tick(:pull_back) }
+  for _ in 0..30 * ticks_per_second { far.tick(:pull_back) }
   expect far.tongue.is_home() and far.flesh.coldest() == flesh.blood_heat
 }
 

@@ -92,6 +92,9 @@ pub fn World.tick(edit self, intent: Intent) {
     any temperature in @flesh.temperatures { temperature <= 0 }
   }
 
+  // A tongue that's left in her mouth stays there, and stays warm.
+  claim if intent == :pull_back and old @is_rested() { @is_rested() }
+
   // The tongue cools gradually, and the warnings are counted fairly.
   claim @flesh.has_cooled_gently_from(old @flesh)
   claim @ticks == old @ticks + 1 and @warnings == counted(old @warnings, @flesh, @tongue)
@@ -115,6 +118,14 @@ pub fn World.tick(edit self, intent: Intent) {
   @ticks += 1
   @warnings = proof_only(counted(@warnings, @flesh, @tongue))
   @breath_ticks = @next_breath()
+}
+
+// Puts the tongue away for the night.
+pub fn World.rest(edit self) {
+  claim @is_rested() and @tongue.beads[0] == (old @tongue.beads)[0]
+  claim identical(@glacier, old @glacier)
+
+  self = World { glacier: @glacier, tongue: Tongue(@tongue.beads[0]), ticks: @ticks }
 }
 
 // Whether each cell that has lost ice has its center within 32 pixels of the tip.
