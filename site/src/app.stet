@@ -7,6 +7,8 @@ import ./game
 import ./gauges { Gauges, Legend, WaterCount }
 import ./pause { Pause }
 import ./preferences
+import ./rules/glacier { Glacier }
+import ./rules/meltwater
 import ./rules/saga { Saga }
 import ./rules/world { World }
 import ./sounds { SoundSwitch, Speaker, Synthesizer }
@@ -21,6 +23,9 @@ claim never uses game.advance except [stage.animate]
 
 // Only a night can bring the tongue home all at once.
 claim never uses World.rest except [Saga.sleep]
+
+// Water runs only where it's claimed to run downhill.
+claim never uses Glacier.pour except [meltwater.flow]
 
 type Shortcut = pause | toggle_sound
 

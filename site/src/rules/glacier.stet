@@ -83,6 +83,12 @@ pub fn Glacier.freeze(edit self, id: CellId) {
 pub fn Glacier.pour(edit self, from: CellId, to: CellId, most: Units) {
   claim @is_as_open_as(old self) and @has_kept_ice_of(old self)
 
+  // Only `from` can lose water, and only `to` can gain it.
+  claim every id in 0..cell_count {
+    (id == from or @cells[id].water >= (old @cells)[id].water)
+      and (id == to or @cells[id].water <= (old @cells)[id].water)
+  }
+
   amount = min(most, min(@cells[from].water, @cells[to].room()))
   if amount == 0 { return }
   @cells[from].water -= amount
