@@ -72,6 +72,22 @@ pub fn Saga.daylight_ticks_left(self) -> Int {
 pub fn Saga.tick(edit self, intent: Intent) {
   claim @world.ticks <= old @world.ticks + 1
 
+  // By day the tongue is asked for just what the player asks, and at dusk to come back.
+  claim before World.tick(_, asked) {
+    asked == if old @phase is :daylight(_) { intent } else { Intent.pull_back }
+  }
+
+  claim if old @phase is :daylight(_) | :dusk(_) { @world.ticks == old @world.ticks + 1 }
+
+  // The light runs down by a tick at a time, and so does the dusk before a portrait is shown.
+  claim if old @phase is :daylight(left) {
+    @phase is :dusk(_) or (left > 1 and @phase == :daylight(left - 1))
+  }
+
+  claim if old @phase is :dusk(left) {
+    @phase == :night or (left > 1 and @phase == :dusk(left - 1))
+  }
+
   // A day ends when its light runs out or 90% of him is showing, and its portrait is of that
   // moment.
   spec earlier = old @portraits.size
