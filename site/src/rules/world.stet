@@ -92,6 +92,9 @@ pub fn World.tick(edit self, intent: Intent) {
     any temperature in @flesh.temperatures { temperature <= 0 }
   }
 
+  // She hands it back as soon as it's home.
+  claim if @tongue.is_home() { not @is_breathing() }
+
   // A tongue that's left in her mouth stays there, and stays warm.
   claim if intent == :pull_back and old @is_rested() { @is_rested() }
 
