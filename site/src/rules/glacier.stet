@@ -21,7 +21,7 @@ pub data Cell {
   ground: Ground = :plain,
   chill: Chill = 0,
   has_refrozen: Bool = false,
-}
+} where ice + water <= capacity
 
 pub fn Cell.units(self) -> Int { @ice + @water }
 
@@ -63,7 +63,7 @@ pub fn Glacier.melt(edit self, id: CellId, most: Units) {
   claim every other in 0..cell_count { other == id or @cells[other] == (old @cells)[other] }
 
   edit cell = @cells[id]
-  amount = min(most, min(cell.ice, capacity - cell.water))
+  amount = min(most, cell.ice)
   cell.ice -= amount
   cell.water += amount
 }
@@ -73,7 +73,7 @@ pub fn Glacier.freeze(edit self, id: CellId) {
   claim every other in 0..cell_count { other == id or @cells[other] == (old @cells)[other] }
 
   edit cell = @cells[id]
-  amount = min(cell.water, capacity - cell.ice)
+  amount = cell.water
   cell.water -= amount
   cell.ice += amount
   cell.has_refrozen = true
