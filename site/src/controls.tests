@@ -41,6 +41,25 @@ test "each arrow key steers the tip its own way, and it comes home when that's l
   }
 }
 
+test "she licks on for a fifth of a second after the last arrow is let go, and no longer" {
+  set_time_limit(120s)
+  tab = open_game()
+  tab.set_frame_rate(10)
+  tab.key_down("down")
+  wait(600ms)
+  tab.key_up("down")
+  at_release = ice_left(tab)
+  wait(200ms)
+  soon_after = ice_left(tab)
+  wait(200ms)
+  expect soon_after < at_release and ice_left(tab) >= soon_after
+}
+
+fn ice_left(tab: BrowserTab) -> Int {
+  count = tab.texts(css(".water-count"))[0].replace(",", "")
+  count.cut(' ').0.to_int() else panic("the count starts with the ice")
+}
+
 fn is_home(tab: BrowserTab) -> Bool { tab.has_text(role(:status), "lick again") }
 
 test "the tongue is let go when the window loses the focus, whether a key or the pointer held it" {
