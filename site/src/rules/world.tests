@@ -54,6 +54,16 @@ test "a shallow pool that has refrozen is no quicker to lick than the old ice" {
   expect ticks_to_melt(Cell { ice: 14, has_refrozen: true }) >= ticks_to_melt(Cell { ice: 12 })
 }
 
+test "refrozen ice takes as long in a vein as out of it, and only old salt is quick" {
+  for ground in [Ground.plain, :salt] {
+    times = [12, 20, 40].map(ice => ticks_to_melt(Cell { ice, ground, has_refrozen: true }))
+    expect times == [12, 16, 26]
+  }
+
+  expect ticks_to_melt(Cell { ice: 12, ground: :salt }) == 2
+  expect ticks_to_melt(Cell { ice: 12 }) == 12
+}
+
 test "refreezing never makes a cell quicker to lick, and nor does more ice" {
   for ground in [Ground.plain, :salt] {
     var times: List<Int> = [ticks_to_melt(Cell { ice: rime_units, ground })]
