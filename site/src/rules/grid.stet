@@ -53,6 +53,11 @@ pub fn center(id: CellId) -> Point {
 pub fn cells_within(radius: Int, middle: Point) -> List<CellId> {
   claim every id in result { center(id).is_within(radius, middle) }
 
+  // None is listed twice.
+  claim every j in 0..result.size {
+    every i in 0..j { result[i] < result[j] }
+  }
+
   var found = List<CellId>()
   for row in max(middle.y - radius, 0) / cell_size
       ..=min(middle.y + radius, height - 1) / cell_size {

@@ -40,6 +40,8 @@ const round_ticks = 20
 
 // The cells whose water is due to freeze on this tick.
 pub fn due_to_freeze(glacier: Glacier, tick: Size) -> List<CellId> {
+  claim every id in result { glacier.cells[id].water >= rime_units }
+
   var due = List<CellId>()
   for id in tick % round_ticks..cell_count by round_ticks {
     is_its_turn = (tick / round_ticks + stagger(id)) % rounds_to_freeze(glacier.cells[id]) == 0

@@ -74,6 +74,9 @@ pub fn World.tick(edit self, intent: Intent) {
   claim has_melted_only_near(old @tongue.tip(), @glacier, old @glacier)
   claim if intent == :pull_back { @glacier.has_kept_ice_of(old @glacier) }
 
+  // Refrozen ice is slow, whatever ground it's in.
+  claim is_refrozen_ice_slow(@glacier, old @glacier)
+
   // The tongue's root stays in her mouth.
   claim @tongue.beads[0] == (old @tongue.beads)[0]
 
@@ -140,6 +143,16 @@ spec fn has_melted_only_near(tip: Point, after: Glacier, before: Glacier) -> Boo
   }
 }
 
+// Whether no refrozen cell has lost more than one of its last 12 units. Plain old ice has just 12,
+// and loses one to each lick.
+spec fn is_refrozen_ice_slow(after: Glacier, before: Glacier) -> Bool {
+  every id in 0..cell_count {
+    if before.cells[id].has_refrozen {
+      after.cells[id].ice >= min(before.cells[id].ice, rime_units) - 1
+    }
+  }
+}
+
 // The warnings after one more tick. Time in the mouth doesn't count, since nobody can see it there.
 spec fn counted(warnings: [Int], flesh: Flesh, tongue: Tongue) -> List<Int> {
   require warnings.size == max_beads
@@ -161,6 +174,7 @@ fn World.reach(edit self, target: Point) {
   claim @tongue.beads[0] == (old @tongue.beads)[0]
   claim lineage.has_crept(@tongue.beads, old @tongue.beads)
   claim has_melted_only_near(old @tongue.tip(), @glacier, old @glacier)
+  claim is_refrozen_ice_slow(@glacier, old @glacier)
 
   @licked = lick(edit @glacier, @tongue.tip())
   motion.reach(edit @tongue, target, @glacier)
@@ -189,9 +203,17 @@ fn lick(edit glacier: Glacier, tip: Point) -> List<CellId> {
   claim glacier.units() == old glacier.units()
   claim glacier.is_as_open_as(old glacier)
   claim has_melted_only_near(tip, glacier, old glacier)
+  claim is_refrozen_ice_slow(glacier, old glacier)
+  claim every id in result {
+    if (old glacier.cells)[id].ground == :plain {
+      glacier.cells[id].ice < (old glacier.cells)[id].ice
+    }
+  }
 
   icy = grid.cells_within(lick_radius, tip).filter(id => glacier.cells[id].ice > 0)
-  for id in icy {
+  for done, id in icy {
+    invariant every i in done..icy.size { glacier.cells[icy[i]] == (old glacier.cells)[icy[i]] }
+
     glacier.melt(id, melting_rate(glacier.cells[id].ground, glacier.cells[id].ice > rime_units))
   }
 
@@ -204,7 +226,16 @@ fn refreeze(edit glacier: Glacier, tongue: Tongue, tick: Size) {
   claim if tongue.is_clear_of(old glacier) { tongue.is_clear_of(glacier) }
   claim glacier.has_kept_ice_of(old glacier)
 
+  // New ice is never thinner than the old.
+  claim every id in 0..cell_count {
+    glacier.cells[id] == (old glacier.cells)[id] or glacier.cells[id].ice >= rime_units
+  }
+
   for id in meltwater.due_to_freeze(glacier, tick) {
+    invariant every other in 0..cell_count {
+      glacier.cells[other].units() == (old glacier.cells)[other].units()
+    }
+
     is_by_the_tip = grid.center(id).is_within(lick_radius, tongue.tip())
     if not is_by_the_tip and not tongue.overlaps(id) { glacier.freeze(id) }
   }
