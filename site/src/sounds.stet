@@ -28,7 +28,7 @@ fn cue_for(saga: Saga) -> Cue? {
 fn licking_cue(world: World) -> Cue? {
   if world.is_breathing() { return :moo }
   if world.flesh.coldest() <= blue_point { return :shiver }
-  if world.licked.any(id => world.glacier.cells[id].ground == :salt) { return :salt }
+  if world.licked.any(id => world.glacier.cells[id].is_old_salt()) { return :salt }
   if world.licked.is_empty() { none } else { :slurp }
 }
 

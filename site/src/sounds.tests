@@ -1,7 +1,8 @@
 import test_tabs { role, wait }
 import ./helpers { hold_at, open_game }
+import ./rules/glacier { Cell, Glacier }
 import ./rules/grid { Point }
-import ./rules/terrain { Terrain }
+import ./rules/terrain { Terrain, mouth }
 
 test "a lick into a cold pocket is heard to slurp, then shiver, and then moo" {
   var saga = Saga(Terrain(1).world()), heard = List<Cue>()
@@ -12,6 +13,18 @@ test "a lick into a cold pocket is heard to slurp, then shiver, and then moo" {
   }
 
   expect heard == [:slurp, :shiver, :moo]
+}
+
+fn sound_of_licking(cell: Cell) -> Cue? {
+  glacier = Glacier(id => if grid.center(id).y > mouth.y + 200 { cell } else { Cell {} })
+  var world = World(glacier, mouth) else panic("the mouth is in the air")
+  world.tick(:reach(mouth))
+  licking_cue(world)
+}
+
+test "old salt chimes, and ice that has refrozen in a vein doesn't" {
+  expect sound_of_licking(Cell { ice: 12, ground: :salt }) == :salt
+  expect sound_of_licking(Cell { ice: 12, ground: :salt, has_refrozen: true }) == :slurp
 }
 
 test "sound stays off after a reload, until M turns it on" with test_tabs {

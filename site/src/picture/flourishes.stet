@@ -12,7 +12,7 @@ pub fn draw_chips(pen: Pen, world: World, seconds: F64) {
   for id in world.licked {
     age = (seconds * 2.5 + jitter(id, 0)).floor_mod(1.0)
     flight = vector(jitter(id, 1) - 0.5, jitter(id, 2) - 0.7) * 46.0 * age
-    color = if world.glacier.cells[id].ground == :salt { "#ffd166" } else { "#fff" }
+    color = if world.glacier.cells[id].is_old_salt() { "#ffd166" } else { "#fff" }
     disc(pen, color, grid.center(id).pixels() + flight, 2.8 * (1.0 - age))
   }
 }

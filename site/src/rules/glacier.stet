@@ -27,6 +27,9 @@ pub fn Cell.units(self) -> Int { @ice + @water }
 
 pub fn Cell.is_solid(self) -> Bool { @ice > 0 or @ground == :rock }
 
+// Water that has refrozen in a vein is like any other refrozen ice.
+pub fn Cell.is_old_salt(self) -> Bool { @ground == :salt and not @has_refrozen }
+
 // How much more water could run in.
 pub fn Cell.room(self) -> Units {
   if @is_solid() { 0 } else { capacity - @water }

@@ -1,7 +1,7 @@
 // The ice, the tongue and its warmth, advancing together. The page's three rules are claimed here.
 import ./bead
 import ./flesh { Flesh, blood_heat, blue_point, degree, fastest_cooling }
-import ./glacier { Glacier, Ground, Units, rime_units }
+import ./glacier { Cell, Glacier, Units, rime_units }
 import ./grid { CellId, Point, cell_count }
 import ./heat
 import ./lineage
@@ -191,11 +191,10 @@ fn World.next_breath(self) -> Size? {
 
 // How many units a lick melts in a tick. Refrozen ice can hold three times as many as rime. It has
 // to be thinned to rime first, so it's slower.
-table melting_rate(ground: Ground, is_denser_than_rime: Bool) -> Units {
-  :plain | false => 1
-  :plain | true  => 2
-  :salt  | _     => 6
-  :rock  | _     => 0
+fn melting_rate(cell: Cell) -> Units {
+  if cell.ground == :rock { return 0 }
+  if cell.is_old_salt() { return 6 }
+  if cell.ice > rime_units { 2 } else { 1 }
 }
 
 // Melts the ice around the tip, and returns the cells that had some.
@@ -214,7 +213,7 @@ fn lick(edit glacier: Glacier, tip: Point) -> List<CellId> {
   for done, id in icy {
     invariant every i in done..icy.size { glacier.cells[icy[i]] == (old glacier.cells)[icy[i]] }
 
-    glacier.melt(id, melting_rate(glacier.cells[id].ground, glacier.cells[id].ice > rime_units))
+    glacier.melt(id, melting_rate(glacier.cells[id]))
   }
 
   icy
