@@ -3,7 +3,8 @@ import ./flesh { blood_heat, degree }
 import ./god
 import ./grid { Point }
 import ./motion
-import ./terrain { Circle }
+import ./saga { Saga }
+import ./terrain { Circle, GlacierNumber, Terrain }
 import ./world { Intent, World }
 
 // It digs to each of `drains`, and then licks the nearest ice that hides the god.
@@ -30,4 +31,15 @@ pub fn Player.decide(edit self, world: World) -> Intent {
   nearest =
     hidden.min_by(patch => grid.center(patch.cell).distance_squared(ahead)) else return :pull_back
   :reach(grid.center(nearest.cell))
+}
+
+// The game on its evening after so many days.
+pub fn played(number: GlacierNumber, take player: Player, days: Int) -> Saga {
+  var saga = Saga(Terrain(number).world())
+  for _ in 0..days {
+    saga.sleep()
+    while saga.phase != :night { saga.tick(player.decide(saga.world)) }
+  }
+
+  saga
 }

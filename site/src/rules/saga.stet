@@ -45,11 +45,43 @@ pub type Saga {
   // A portrait's percentage is that of the ice which it keeps, and it never changes.
   claim every portrait in @portraits { god.is_showing(portrait.percent, portrait.glacier) }
   claim every method { @portraits.starts_with(old @portraits) }
+  // No day follows the one on which he wakes.
+  claim every portrait in @portraits { portrait.day == @day or not portrait.is_awake() }
 
 pub fn Saga.new(take world: World) -> Saga {
   proved require world.tongue.beads[0] == mouth and world.is_rested()
 
   Saga { world }
+}
+
+// A game on the evening of its last portrait. Returns none if its days couldn't have ended so.
+pub fn Saga.at_evening(take world: World, take portraits: List<Portrait>) -> Saga? {
+  proved require world.tongue.beads[0] == mouth
+  proved require every i in 0..portraits.size { portraits[i].day == i + 1 }
+
+  latest = try portraits.last()
+  for portrait in portraits {
+    if portrait.percent != god.percent_showing(portrait.glacier) { return none }
+    if portrait.is_awake() and portrait.day != latest.day { return none }
+  }
+
+  // Nothing melts at dusk.
+  for id, cell in world.glacier.cells {
+    if cell.ice < latest.glacier.cells[id].ice { return none }
+  }
+
+  if not latest.could_be_shown_at(world.ticks) { return none }
+  Saga { world, day: latest.day, phase: :night, portraits }
+}
+
+// Only his waking can cut a day short.
+fn Portrait.could_be_shown_at(self, ticks: Size) -> Bool {
+  since_dawn = ticks - (@day - 1) * (day_ticks + dusk_ticks + night_ticks)
+  if @is_awake() {
+    0 < since_dawn - waking_ticks <= day_ticks
+  } else {
+    since_dawn == day_ticks + dusk_ticks
+  }
 }
 
 pub fn Saga.is_god_awake(self) -> Bool { @portraits.any(portrait => portrait.is_awake()) }

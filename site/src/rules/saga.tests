@@ -1,7 +1,7 @@
 import ./flesh
 import ./glacier { Cell }
 import ./grid { Point }
-import ./player { Player }
+import ./player { Player, played }
 import ./terrain { Terrain }
 
 fn new_saga(number: terrain.GlacierNumber) -> Saga { Saga(Terrain(number).world()) }
@@ -63,16 +63,6 @@ test "there are three days and no more" {
 
   expect saga.is_over() and not saga.is_god_awake()
   expect saga.portraits.map(it => (it.day, it.percent)) == [(1, 0), (2, 0), (3, 0)]
-}
-
-fn played(number: terrain.GlacierNumber, take player: Player, days: Int) -> Saga {
-  var saga = new_saga(number)
-  for _ in 0..days {
-    saga.sleep()
-    while saga.phase != :night { saga.tick(player.decide(saga.world)) }
-  }
-
-  saga
 }
 
 test "a player who drains the meltwater can free the god from each of the first glaciers" {

@@ -48,13 +48,13 @@ pub type World {
   }
 
 // Returns none if the mouth would be in the ice.
-pub fn World.new(take glacier: Glacier, mouth: Point) -> World? {
+pub fn World.new(take glacier: Glacier, mouth: Point, ticks: Size = 0) -> World? {
   claim if result is some(world) {
-    every ticks in world.warnings { ticks == 0 }
+    every warning in world.warnings { warning == 0 }
   }
 
   if not bead.fits(mouth, glacier) { return none }
-  World { glacier, tongue: Tongue(mouth) }
+  World { glacier, tongue: Tongue(mouth), ticks }
 }
 
 pub spec fn World.is_rested(self) -> Bool {
