@@ -1,20 +1,11 @@
-import test_tabs { BrowserTab, becomes_true, css, open_tab, role, wait }
-import ./helpers { color_at, hold_at, point_at }
+import test_tabs { BrowserTab, becomes_true, css, role, wait }
+import ./helpers { color_at, hold_at, let_day_pass, open_slow_game, point_at }
 import ./rules/god { Part }
 import ./rules/player { Player }
 import ./rules/saga { Saga }
 import ./rules/terrain { Terrain }
 
 with test_tabs
-
-// Each frame is 15 ticks, and a small window is quicker to paint.
-fn open_slow_game() -> BrowserTab {
-  tab = open_tab("/")
-  tab.resize(720, 580)
-  tab.set_frame_rate(4)
-  wait(1s)
-  tab
-}
 
 // Makes the same moves on the page, by its pointer, as in a game that only the test can see.
 fn play_day(tab: BrowserTab, edit shadow: Saga, edit player: Player) {
@@ -109,13 +100,6 @@ test "three lazy days leave him asleep, and each portrait keeps its own day's ic
   expect second_count != first_count
   tab.reload()
   expect tab.texts(css(".water-count")) == second_count
-}
-
-fn let_day_pass(tab: BrowserTab) {
-  tab.key_down("right")
-  wait(500ms)
-  tab.key_up("right")
-  wait(43s)
 }
 
 test "a game that's finished in an old tab doesn't undo the progress made in another" {

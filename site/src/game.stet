@@ -1,15 +1,17 @@
 // The game that's being played.
 import ./controls
+import ./kept_game
 import ./picture/ice { Layers }
 import ./preferences
 import ./rules/pace { Pace }
 import ./rules/saga { Saga }
+import ./rules/snapshot { Snapshot }
 import ./rules/terrain { GlacierNumber, Terrain, glacier_after }
 import ./rules/world { ticks_per_second }
 
 pub var glacier_number: GlacierNumber = preferences.glacier
-pub var saga = Saga(Terrain(@glacier_number).world())
-pub var layers = Layers(@saga.world.glacier, Terrain(@glacier_number).cold_pockets)
+pub var saga = kept_game.open(@glacier_number) else Saga(Terrain(@glacier_number).world())
+pub var layers = Layers(Terrain(@glacier_number))
 pub var is_paused = false
 var pace = Pace()
 
@@ -18,8 +20,9 @@ pub fn advance(seconds: F64) {
   // However late the frame is, that's by a quarter of a second at most.
   claim Saga.tick.calls.size <= ticks_per_second / 4
 
-  if @is_paused { return }
+  if @is_paused or @saga.phase == :night { return }
   for _ in 0..@pace.ticks_for(seconds) { @saga.tick(controls.intent(@saga.world.tongue.tip())) }
+  if @saga.phase == :night { kept_game.keep(Snapshot(@glacier_number, @saga)) }
 }
 
 // A key that was held at sunset may have been let go in the dialog, where the game doesn't hear it.
@@ -33,7 +36,7 @@ pub fn start_over() {
   resume()
   terrain = Terrain(@glacier_number)
   @saga = Saga(terrain.world())
-  @layers = Layers(@saga.world.glacier, terrain.cold_pockets)
+  @layers = Layers(terrain)
 }
 
 pub fn start_next_glacier() {

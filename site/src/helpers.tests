@@ -40,3 +40,19 @@ pub fn open_game() -> BrowserTab {
   wait(400ms)
   tab
 }
+
+// Each frame is 15 ticks, and a small window is quicker to paint.
+pub fn open_slow_game() -> BrowserTab {
+  tab = open_tab("/")
+  tab.resize(720, 580)
+  tab.set_frame_rate(4)
+  wait(1s)
+  tab
+}
+
+pub fn let_day_pass(tab: BrowserTab) {
+  tab.key_down("right")
+  wait(500ms)
+  tab.key_up("right")
+  wait(43s)
+}

@@ -13,10 +13,24 @@ fn Preferences.finish_glacier(edit self, finished: GlacierNumber) {
   if finished >= @glacier { @glacier = glacier_after(finished) }
 }
 
-live saved = storage.slot("preferences", Preferences {})
+const storage_key = "preferences"
+
+live saved = storage.slot(storage_key, Preferences {})
 
 pub live glacier = @saved.value.glacier
 pub live has_sound = @saved.value.has_sound
+
+// Whether this is the glacier that a new tab would open.
+pub fn is_furthest(number: GlacierNumber) -> Bool {
+  // An empty change tries a failed save again, in case there's room now.
+  if @saved.has_failed {
+    @saved.change(_ => {})
+  }
+
+  // The slot doesn't hear of other tabs while its own save has failed, so this goes around it.
+  text = Storage.get(:local, storage_key) else ""
+  number == (json.try_decode<Preferences>(text) else Preferences {}).glacier
+}
 
 pub fn finish_glacier(number: GlacierNumber) { @saved.change(it => it.finish_glacier(number)) }
 

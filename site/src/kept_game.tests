@@ -1,0 +1,149 @@
+import test_tabs { BrowserTab, becomes_true, css, open_blank_tab, wait }
+import ./helpers { hold_at, let_day_pass, open_slow_game }
+import ./rules/player { Player, played }
+import ./rules/terrain { Terrain }
+import ./twin { Twin }
+
+with test_tabs
+
+fn evening(number: GlacierNumber, day: Int) -> Snapshot {
+  Snapshot(number, played(number, Player {}, day))
+}
+
+// Fills the browser's storage as an earlier visit would have, with the sound off.
+fn remember(furthest: GlacierNumber, game: Str?) {
+  tab = open_blank_tab()
+  tab.store(:local, "preferences", json.fill(`{"glacier":?,"has_sound":false}`, furthest))
+  tab.store(:local, "game", game)
+  tab.close()
+}
+
+fn portraits(tab: BrowserTab) -> List<Text> { tab.texts(css("figure:not(.unpainted)")) }
+
+fn is_untouched(tab: BrowserTab, number: GlacierNumber) -> Bool {
+  total = Terrain(number).world().glacier.units().with_commas()
+  tab.count(css("dialog")) == 0
+    and tab.texts(css(".daylight")) == ["The first day 40 s"]
+    and tab.texts(css(".water-count")) == ["{total} ice + 0 water = {total} units"]
+}
+
+fn lick_for(tab: BrowserTab, time: Duration) {
+  hold_at(tab, 290.0, 480.0)
+  wait(time)
+  tab.pointer_up()
+}
+
+// It's still licking at sunset, so there's water to run and freeze in the night.
+fn lick_until_evening(edit twin: Twin, x: F64, y: F64) {
+  twin.hold_at(500.0, 200.0)
+  twin.play_frames(1)
+  twin.let_go()
+  twin.play_frames(140)
+  twin.hold_at(x, y)
+  twin.play_frames(20)
+  twin.let_go()
+  twin.play_frames(10)
+}
+
+test "a reload goes back to the latest evening, and the game goes on as if there had been none" {
+  set_time_limit(10m)
+  var twin = Twin { tab: open_slow_game(), saga: Saga(Terrain(1).world()) }
+  tab = copy twin.tab
+  lick_for(tab, 10s)
+  expect not is_untouched(tab, 1)
+  tab.reload()
+  expect is_untouched(tab, 1)
+
+  for day in 1..=2 {
+    wait(1s)
+    lick_until_evening(edit twin, 220.0 + 70.0 * F64(day), 480.0)
+    expect tab.stored(:local, "game") == json.encode(Snapshot(1, twin.saga))
+    shown = tab.screen()
+    tab.reload()
+    expect tab.screen() == shown and portraits(tab).size == day
+
+    tab.click("Begin day {day + 1}")
+    lick_for(tab, 10s)
+    tab.reload()
+    expect tab.screen() == shown
+
+    tab.click("Begin day {day + 1}")
+    twin.saga.sleep()
+    expect tab.texts(css(".daylight dd, .warmth dd")) == ["40 s", "38 °C"]
+  }
+}
+
+fn saved_picture(tab: BrowserTab) -> List<u8> {
+  earlier = tab.downloads().size
+  tab.click("Save the portraits")
+  expect becomes_true(10s, () => tab.downloads().size > earlier)
+  tab.downloads()[earlier].body
+}
+
+test "the last evening is kept too, and its portraits make the same picture" {
+  set_time_limit(10m)
+  tab = open_slow_game()
+  lick_for(tab, 4s)
+  for day in 1..=3 {
+    if day > 1 { tab.click("Begin day {day}") }
+    let_day_pass(tab)
+  }
+
+  (shown, picture) = (tab.screen(), saved_picture(tab))
+  tab.reload()
+  expect tab.screen() == shown and portraits(tab).size == 3
+  expect saved_picture(tab) == picture
+}
+
+test "a kept game that's damaged, missing or another glacier's leaves a fresh one, still silent" {
+  set_time_limit(10m)
+  whole = evening(3, 1)
+  var wetter = copy whole, flattering = copy whole
+  wetter.cells[60 * 120 + 100].1 += 1
+  flattering.portraits[0].percent += 1
+  text = json.encode(whole)
+  remember(3, text)
+  tab = open_slow_game()
+  expect portraits(tab) == ["Day 1: {whole.portraits[0].percent}%"]
+
+  unfit: List<Text?> = [
+    text[..text.size - 9],
+    json.encode(wetter),
+    json.encode(flattering),
+    none,
+    "",
+    "null",
+    text.replace("[12,0,false]", "[13,-1,false]"),
+    json.encode(evening(2, 1)),
+  ]
+  for game in unfit {
+    tab.store(:local, "game", game)
+    tab.reload()
+    expect is_untouched(tab, 3) and tab.attribute("Sound", "aria-pressed") == "false"
+  }
+}
+
+test "of two tabs that play at once, the later evening is kept, and neither disturbs the other" {
+  set_time_limit(10m)
+  (first, second) = (open_slow_game(), open_slow_game())
+  lick_for(first, 4s)
+  let_day_pass(second)
+  expect portraits(first).size == 1 and portraits(first) != portraits(second)
+
+  third = open_slow_game()
+  expect portraits(third) == ["Day 1: 0%"] and portraits(second) == ["Day 1: 0%"]
+}
+
+test "if the browser can't store a game, play goes on, and the evening before stays kept" {
+  set_time_limit(10m)
+  remember(1, json.encode(evening(1, 1)))
+  tab = open_slow_game()
+  tab.set_storage_full(true)
+  tab.click("Begin day 2")
+  let_day_pass(tab)
+  tab.click("Begin day 3")
+  lick_for(tab, 2.5s)
+  expect tab.texts(css(".daylight")) == ["The third day 38 s"]
+  tab.reload()
+  expect portraits(tab).size == 1
+}
