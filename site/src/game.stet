@@ -32,17 +32,24 @@ pub fn begin_next_day() {
 }
 
 pub fn start_over() {
+  kept_game.drop(@glacier_number)
+  start_game()
+}
+
+// A tab that catches up with another leaves alone the game that's kept on their glacier.
+pub fn start_next_glacier() {
+  kept_game.drop(@glacier_number)
+  preferences.finish_glacier(@glacier_number)
+  @glacier_number = glacier_after(@glacier_number)
+  start_game()
+}
+
+fn start_game() {
   controls.let_go()
   resume()
   terrain = Terrain(@glacier_number)
   @saga = Saga(terrain.world())
   @layers = Layers(terrain)
-}
-
-pub fn start_next_glacier() {
-  preferences.finish_glacier(@glacier_number)
-  @glacier_number = glacier_after(@glacier_number)
-  start_over()
 }
 
 pub fn pause() {

@@ -13,9 +13,16 @@ pub fn open(number: GlacierNumber) -> Saga? {
   if kept.glacier_number == number { kept.open() } else { none }
 }
 
-pub fn keep(snapshot: Snapshot) {
-  // If the browser refuses, play goes on.
-  if preferences.is_furthest(snapshot.glacier_number) {
-    _ = Storage.set(:local, storage_key, json.encode(snapshot))
+pub fn keep(snapshot: Snapshot) { store(snapshot.glacier_number, json.encode(snapshot)) }
+
+pub fn drop(number: GlacierNumber) { store(number, none) }
+
+fn store(number: GlacierNumber, text: Str?) {
+  // A tab on an earlier glacier never replaces or drops the kept game.
+  claim before Storage.set(_, key, _) {
+    key != storage_key or last preferences.is_furthest(number) returned true
   }
+
+  // If the browser refuses, play goes on.
+  if preferences.is_furthest(number) { _ = Storage.set(:local, storage_key, text) }
 }

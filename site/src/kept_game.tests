@@ -93,6 +93,10 @@ test "the last evening is kept too, and its portraits make the same picture" {
   tab.reload()
   expect tab.screen() == shown and portraits(tab).size == 3
   expect saved_picture(tab) == picture
+
+  tab.click("Next glacier")
+  tab.reload()
+  expect is_untouched(tab, 2) and tab.stored(:local, "game") is none
 }
 
 test "a kept game that's damaged, missing or another glacier's leaves a fresh one, still silent" {
@@ -146,4 +150,64 @@ test "if the browser can't store a game, play goes on, and the evening before st
   expect tab.texts(css(".daylight")) == ["The third day 38 s"]
   tab.reload()
   expect portraits(tab).size == 1
+}
+
+test "trying a glacier again drops its game, even if the browser has no room" {
+  set_time_limit(10m)
+  remember(3, json.encode(Snapshot(3, played(3, Player { drains: Terrain(3).hollows }, 3))))
+  tab = open_slow_game()
+  expect tab.texts(css("h2")) == ["Búri is free!"]
+  tab.set_storage_full(true)
+  tab.click("Try this one again")
+  tab.reload()
+  expect is_untouched(tab, 3)
+}
+
+test "a glacier that was reached while the browser had no room is kept once it has" {
+  set_time_limit(10m)
+  remember(9, json.encode(evening(9, 3)))
+  tab = open_slow_game()
+  tab.set_storage_full(true)
+  tab.click("Next glacier")
+  tab.set_storage_full(false)
+  let_day_pass(tab)
+  tab.reload()
+  expect tab.is_visible("Glacier 10") and portraits(tab) == ["Day 1: 0%"]
+}
+
+test "a tab on an earlier glacier neither replaces nor drops the kept game" {
+  set_time_limit(10m)
+  old_tab = open_slow_game()
+  remember(7, json.encode(evening(7, 1)))
+  let_day_pass(old_tab)
+  expect old_tab.is_visible("Glacier 1")
+  old_tab.click("Begin day 2")
+  old_tab.press("p")
+  old_tab.click("Start over")
+  expect is_untouched(old_tab, 1)
+
+  new_tab = open_slow_game()
+  expect new_tab.is_visible("Glacier 7") and new_tab.is_visible("Begin day 2")
+}
+
+test "nor does it drop that by moving on to the kept game's glacier" {
+  set_time_limit(10m)
+  remember(6, json.encode(evening(6, 3)))
+  old_tab = open_slow_game()
+  remember(7, json.encode(evening(7, 1)))
+  old_tab.click("Next glacier")
+  expect is_untouched(old_tab, 7)
+
+  new_tab = open_slow_game()
+  expect new_tab.is_visible("Glacier 7") and new_tab.is_visible("Begin day 2")
+}
+
+test "dropping a game leaves it open in another tab" {
+  set_time_limit(10m)
+  remember(1, json.encode(evening(1, 3)))
+  (first, second) = (open_slow_game(), open_slow_game())
+  shown = second.screen()
+  first.click("Next glacier")
+  wait(1s)
+  expect second.screen() == shown and second.texts(css("h2")) == ["Búri is free!"]
 }
