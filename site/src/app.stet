@@ -1,5 +1,6 @@
 // A game in which a cow licks a god out of the ice. README.md says how the files fit together.
 import icons { Icon }
+import widgets/dialog
 import widgets/shortcuts { Command }
 import ./controls
 import ./evening { Evening }
@@ -67,5 +68,6 @@ view Page() {
     if game.saga.phase == :night and game.saga.portraits.last() is some(latest) {
       <Evening latest={latest}/>
     }
+    <dialog.ConfirmDialog/>
   </main>
 }

@@ -56,3 +56,7 @@ pub fn let_day_pass(tab: BrowserTab) {
   tab.key_up("right")
   wait(43s)
 }
+
+pub fn agree_to_start_over(tab: BrowserTab) {
+  tab.click(css("[role=alertdialog] button", text: "Start over"))
+}

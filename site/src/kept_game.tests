@@ -1,5 +1,5 @@
 import test_tabs { BrowserTab, becomes_true, css, open_blank_tab, wait }
-import ./helpers { hold_at, let_day_pass, open_slow_game }
+import ./helpers { agree_to_start_over, hold_at, let_day_pass, open_slow_game }
 import ./rules/player { Player, played }
 import ./rules/terrain { Terrain }
 import ./twin { Twin }
@@ -152,6 +152,24 @@ test "if the browser can't store a game, play goes on, and the evening before st
   expect portraits(tab).size == 1
 }
 
+test "starting over on day 2 drops the kept game only if the player agrees" {
+  set_time_limit(10m)
+  kept = json.encode(evening(1, 1))
+  remember(1, kept)
+  tab = open_slow_game()
+  tab.click("Begin day 2")
+  tab.press("p")
+  paused = tab.screen()
+  tab.click("Start over")
+  tab.click("Keep this game")
+  expect tab.screen() == paused and tab.stored(:local, "game") == kept
+
+  tab.click("Start over")
+  agree_to_start_over(tab)
+  tab.reload()
+  expect is_untouched(tab, 1)
+}
+
 test "trying a glacier again drops its game, even if the browser has no room" {
   set_time_limit(10m)
   remember(3, json.encode(Snapshot(3, played(3, Player { drains: Terrain(3).hollows }, 3))))
@@ -184,6 +202,7 @@ test "a tab on an earlier glacier neither replaces nor drops the kept game" {
   old_tab.click("Begin day 2")
   old_tab.press("p")
   old_tab.click("Start over")
+  agree_to_start_over(old_tab)
   expect is_untouched(old_tab, 1)
 
   new_tab = open_slow_game()

@@ -84,6 +84,9 @@ fn Portrait.could_be_shown_at(self, ticks: Size) -> Bool {
   }
 }
 
+// A game begins with its first lick.
+pub fn Saga.has_begun(self) -> Bool { @day > 1 or @phase != :dawn }
+
 pub fn Saga.is_god_awake(self) -> Bool { @portraits.any(portrait => portrait.is_awake()) }
 
 pub fn Saga.is_over(self) -> Bool { @phase == :night and (@day == last_day or @is_god_awake()) }
