@@ -28,6 +28,11 @@ claim never uses World.rest except [Saga.sleep]
 // Water runs only where it's claimed to run downhill.
 claim never uses Glacier.pour except [meltwater.flow]
 
+// A game that's under way is lost only if the player agrees.
+claim before game.start_over() {
+  Saga.is_under_way returned false or dialog.confirm returned true
+}
+
 type Shortcut = pause | toggle_sound
 
 const commands = [

@@ -39,7 +39,7 @@ pub view Evening(latest: Portrait) {
           <button class="primary" autofocus on.click={game.start_next_glacier()}>
             "Next glacier"
           </button>
-          <button on.click={game.start_over()}>"Try this one again"</button>
+          <button on.click={await game.ask_to_start_over()}>"Try this one again"</button>
           <SaveButton/>
         }
       </div>

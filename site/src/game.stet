@@ -1,4 +1,5 @@
 // The game that's being played.
+import widgets/dialog
 import ./controls
 import ./kept_game
 import ./picture/ice { Layers }
@@ -20,9 +21,14 @@ pub fn advance(seconds: F64) {
   // However late the frame is, that's by a quarter of a second at most.
   claim Saga.tick.calls.size <= ticks_per_second / 4
 
-  if @is_paused or @saga.phase == :night { return }
+  if @is_paused { return }
   for _ in 0..@pace.ticks_for(seconds) { @saga.tick(controls.intent(@saga.world.tongue.tip())) }
-  if @saga.phase == :night { kept_game.keep(Snapshot(@glacier_number, @saga)) }
+}
+
+task keep_each_evening {
+  run while @saga.phase == :night
+
+  kept_game.keep(Snapshot(@glacier_number, @saga))
 }
 
 // A key that was held at sunset may have been let go in the dialog, where the game doesn't hear it.
@@ -31,7 +37,23 @@ pub fn begin_next_day() {
   @saga.sleep()
 }
 
-pub fn start_over() {
+// It asks only if there's a game to lose, and that stays paused meanwhile.
+pub fn ask_to_start_over() {
+  if @saga.is_under_way() {
+    is_agreed = await dialog.confirm(
+      "Start this glacier over?",
+      detail: "All the ice comes back, and any portraits are lost.",
+      accept: "Start over",
+      decline: "Keep this game",
+      is_destructive: true,
+    )
+    if not is_agreed { return }
+  }
+
+  start_over()
+}
+
+fn start_over() {
   kept_game.drop(@glacier_number)
   start_game()
 }

@@ -13,7 +13,10 @@ pub fn open(number: GlacierNumber) -> Saga? {
   if kept.glacier_number == number { kept.open() } else { none }
 }
 
-pub fn keep(snapshot: Snapshot) { store(snapshot.glacier_number, json.encode(snapshot)) }
+pub fn keep(snapshot: Snapshot) {
+  preferences.retry_failed_save()
+  store(snapshot.glacier_number, json.encode(snapshot))
+}
 
 pub fn drop(number: GlacierNumber) { store(number, none) }
 

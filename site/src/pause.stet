@@ -1,14 +1,9 @@
 // The dialog that holds the game still, and explains it.
 import widgets/dialog
 import ./game
-import ./rules/saga { Saga, waking_percent }
+import ./rules/saga { waking_percent }
 
 pub view Pause() {
-  // A game that has begun is lost only if the player agrees.
-  claim before game.start_over() {
-    Saga.has_begun returned false or dialog.confirm returned true
-  }
-
   <dialog.Dialog class="pause" aria-label="How to play" on.close={game.resume()}>
     <h2>"How to play"</h2>
     <p>
@@ -28,23 +23,7 @@ pub view Pause() {
     </ul>
     <div class="row">
       <button class="primary" autofocus on.click={game.resume()}>"Keep licking"</button>
-      <button on.click={await ask_to_start_over()}>"Start over"</button>
+      <button on.click={await game.ask_to_start_over()}>"Start over"</button>
     </div>
   </dialog.Dialog>
-}
-
-// The help stays open behind the question, so the game stays paused.
-fn ask_to_start_over() {
-  if game.saga.has_begun() {
-    is_agreed = await dialog.confirm(
-      "Start this glacier over?",
-      detail: "All the ice comes back, and any portraits are lost.",
-      accept: "Start over",
-      decline: "Keep this game",
-      is_destructive: true,
-    )
-    if not is_agreed { return }
-  }
-
-  game.start_over()
 }

@@ -22,14 +22,16 @@ pub live has_sound = @saved.value.has_sound
 
 // Whether this is the glacier that a new tab would open.
 pub fn is_furthest(number: GlacierNumber) -> Bool {
-  // An empty change tries a failed save again, in case there's room now.
-  if @saved.has_failed {
-    @saved.change(_ => {})
-  }
-
   // The slot doesn't hear of other tabs while its own save has failed, so this goes around it.
   text = Storage.get(:local, storage_key) else ""
   number == (json.try_decode<Preferences>(text) else Preferences {}).glacier
+}
+
+// An empty change is enough to save whatever there was no room for earlier.
+pub fn retry_failed_save() {
+  if @saved.has_failed {
+    @saved.change(_ => {})
+  }
 }
 
 pub fn finish_glacier(number: GlacierNumber) { @saved.change(it => it.finish_glacier(number)) }

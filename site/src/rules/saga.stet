@@ -58,6 +58,9 @@ pub fn Saga.new(take world: World) -> Saga {
 pub fn Saga.at_evening(take world: World, take portraits: List<Portrait>) -> Saga? {
   proved require world.tongue.beads[0] == mouth
   proved require every i in 0..portraits.size { portraits[i].day == i + 1 }
+  claim if result is some(saga) {
+    saga.phase == :night and identical(saga.world, world) and identical(saga.portraits, portraits)
+  }
 
   latest = try portraits.last()
   for portrait in portraits {
@@ -84,12 +87,12 @@ fn Portrait.could_be_shown_at(self, ticks: Size) -> Bool {
   }
 }
 
-// A game begins with its first lick.
-pub fn Saga.has_begun(self) -> Bool { @day > 1 or @phase != :dawn }
-
 pub fn Saga.is_god_awake(self) -> Bool { @portraits.any(portrait => portrait.is_awake()) }
 
 pub fn Saga.is_over(self) -> Bool { @phase == :night and (@day == last_day or @is_god_awake()) }
+
+// Whether it's between its first lick and its last evening.
+pub fn Saga.is_under_way(self) -> Bool { (@day > 1 or @phase != :dawn) and not @is_over() }
 
 // Once a day has ended, this keeps to its portrait, though the pools go on freezing.
 pub fn Saga.percent_showing(self) -> Int {

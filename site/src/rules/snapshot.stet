@@ -25,7 +25,7 @@ pub data Snapshot {
 pub Snapshot is Json { is_saved = true }
 
 pub fn Snapshot.new(glacier_number: GlacierNumber, saga: Saga) -> Snapshot {
-  proved require saga.phase == :night
+  require saga.phase == :night
 
   Snapshot {
     glacier_number,
@@ -66,6 +66,10 @@ pub fn Snapshot.open(self) -> Saga? {
 
 // The same glacier later on, or none if melting, running and freezing couldn't leave it like that.
 fn refilled(earlier: Glacier, cells: [Contents]) -> Glacier? {
+  claim if result is some(later) {
+    later.units() == earlier.units() and contents_of(later) == cells
+  }
+
   if cells.size != cell_count or cells.any(((ice, water, _)) => ice + water > capacity) {
     return none
   }
