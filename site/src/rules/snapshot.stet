@@ -26,6 +26,7 @@ pub Snapshot is Json { is_saved = true }
 
 pub fn Snapshot.new(glacier_number: GlacierNumber, saga: Saga) -> Snapshot {
   require saga.phase == :night
+  claim result.is_of(saga)
 
   Snapshot {
     glacier_number,
@@ -42,6 +43,23 @@ fn contents_of(glacier: Glacier) -> List<Contents> {
   glacier.cells.map(cell => (cell.ice, cell.water, cell.has_refrozen))
 }
 
+spec fn Snapshot.is_of(self, saga: Saga) -> Bool {
+  saga.phase == :night
+    and @ticks == saga.world.ticks
+    and holds(saga.world.glacier, @cells)
+    and @portraits.size == saga.portraits.size
+    and every i in 0..@portraits.size {
+      @portraits[i].percent == saga.portraits[i].percent
+        and holds(saga.portraits[i].glacier, @portraits[i].cells)
+    }
+}
+
+spec fn holds(glacier: Glacier, cells: [Contents]) -> Bool {
+  cells.size == cell_count and every id in 0..cell_count {
+    cells[id] == (glacier.cells[id].ice, glacier.cells[id].water, glacier.cells[id].has_refrozen)
+  }
+}
+
 // Returns none if the game would break a rule.
 pub fn Snapshot.open(self) -> Saga? {
   // Whatever was kept, the glacier has just the water that it began with.
@@ -49,10 +67,15 @@ pub fn Snapshot.open(self) -> Saga? {
     saga.world.glacier.units() == Terrain(@glacier_number).world().glacier.units()
   }
 
-  claim if result is some(saga) { saga.phase == :night and saga.world.is_rested() }
+  claim if result is some(saga) { @is_of(saga) and saga.world.is_rested() }
 
   var glacier = Terrain(@glacier_number).world().glacier, portraits = List<Portrait>()
   for i, kept in @portraits {
+    invariant portraits.size == i and every j in 0..i {
+      @portraits[j].percent == portraits[j].percent
+        and holds(portraits[j].glacier, @portraits[j].cells)
+    }
+
     glacier = try refilled(glacier, kept.cells)
     portraits.push(Portrait {
       day: try Day.of(i + 1),
@@ -66,9 +89,7 @@ pub fn Snapshot.open(self) -> Saga? {
 
 // The same glacier later on, or none if melting, running and freezing couldn't leave it like that.
 fn refilled(earlier: Glacier, cells: [Contents]) -> Glacier? {
-  claim if result is some(later) {
-    later.units() == earlier.units() and contents_of(later) == cells
-  }
+  claim if result is some(later) { later.units() == earlier.units() and holds(later, cells) }
 
   if cells.size != cell_count or cells.any(((ice, water, _)) => ice + water > capacity) {
     return none
