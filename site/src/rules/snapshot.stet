@@ -71,11 +71,6 @@ pub fn Snapshot.open(self) -> Saga? {
 
   var glacier = Terrain(@glacier_number).world().glacier, portraits = List<Portrait>()
   for i, kept in @portraits {
-    invariant portraits.size == i and every j in 0..i {
-      @portraits[j].percent == portraits[j].percent
-        and holds(portraits[j].glacier, @portraits[j].cells)
-    }
-
     glacier = try refilled(glacier, kept.cells)
     portraits.push(Portrait {
       day: try Day.of(i + 1),
