@@ -11,8 +11,11 @@ import ./rules/terrain { GlacierNumber, Terrain, glacier_after }
 import ./rules/world { ticks_per_second }
 
 pub var glacier_number: GlacierNumber = preferences.glacier
-pub var saga = kept_game.open(@glacier_number) else Saga(Terrain(@glacier_number).world())
-pub var layers = Layers(Terrain(@glacier_number))
+
+// A kept game is checked against the untouched glacier, and the layers are painted from that too.
+var first_dawn = Saga(Terrain(@glacier_number).world())
+pub var saga = kept_game.open(@glacier_number, @first_dawn.world.glacier) else @first_dawn
+pub var layers = Layers(@first_dawn.world.glacier, Terrain(@glacier_number).cold_pockets)
 pub var is_paused = false
 var pace = Pace()
 
@@ -70,8 +73,9 @@ fn start_game() {
   controls.let_go()
   resume()
   terrain = Terrain(@glacier_number)
-  @saga = Saga(terrain.world())
-  @layers = Layers(terrain)
+  @first_dawn = Saga(terrain.world())
+  @saga = @first_dawn
+  @layers = Layers(@first_dawn.world.glacier, terrain.cold_pockets)
 }
 
 pub fn pause() {

@@ -2,15 +2,16 @@
 // so no tab hears of another's.
 import json
 import ./preferences
+import ./rules/glacier { Glacier }
 import ./rules/saga { Saga }
 import ./rules/snapshot { Snapshot }
 import ./rules/terrain { GlacierNumber }
 
 const storage_key = "game"
 
-pub fn open(number: GlacierNumber) -> Saga? {
+pub fn open(number: GlacierNumber, untouched: Glacier) -> Saga? {
   kept = try json.try_decode<Snapshot>(try Storage.get(:local, storage_key))
-  if kept.glacier_number == number { kept.open() } else { none }
+  if kept.glacier_number == number { kept.open(untouched) } else { none }
 }
 
 pub fn keep(snapshot: Snapshot) {

@@ -3,7 +3,7 @@ import browser
 import math { tau }
 import ../rules/glacier { Cell, Glacier, capacity }
 import ../rules/grid { CellId, Vector, columns, vector }
-import ../rules/terrain { Circle, Terrain }
+import ../rules/terrain { Circle }
 import ./camera { world_height, world_width }
 import ./god_picture
 import ./outline { cell_pixels, outlines }
@@ -21,8 +21,7 @@ pub data Layers {
   cold_pockets: List<Circle>,
 }
 
-pub fn Layers.new(terrain: Terrain) -> Layers {
-  glacier = terrain.world().glacier
+pub fn Layers.new(glacier: Glacier, cold_pockets: [Circle]) -> Layers {
   cave = paint_cave(glacier)
   god_picture.lay_down(cave)
   god_picture.draw(cave)
@@ -30,7 +29,7 @@ pub fn Layers.new(terrain: Terrain) -> Layers {
     cave: cave.canvas,
     empty_cave: paint_cave(glacier).canvas,
     frost: paint_frost(glacier),
-    cold_pockets: terrain.cold_pockets,
+    cold_pockets,
   }
 }
 

@@ -4,7 +4,7 @@ import json { Json }
 import ./glacier { Cell, Glacier, Units, capacity }
 import ./grid { cell_count, columns }
 import ./saga { Day, Portrait, Saga }
-import ./terrain { GlacierNumber, Terrain, mouth }
+import ./terrain { GlacierNumber, mouth }
 import ./world { World }
 
 // A cell's ice, its water and whether it has refrozen. The glacier's number gives the rest. With
@@ -60,16 +60,14 @@ spec fn holds(glacier: Glacier, cells: [Contents]) -> Bool {
   }
 }
 
-// Returns none if the game would break a rule.
-pub fn Snapshot.open(self) -> Saga? {
+// `untouched` is its glacier before the first lick. Returns none if the game would break a rule.
+pub fn Snapshot.open(self, untouched: Glacier) -> Saga? {
   // Whatever was kept, the glacier has just the water that it began with.
-  claim if result is some(saga) {
-    saga.world.glacier.units() == Terrain(@glacier_number).world().glacier.units()
-  }
+  claim if result is some(saga) { saga.world.glacier.units() == untouched.units() }
 
   claim if result is some(saga) { @is_of(saga) and saga.world.is_rested() }
 
-  var glacier = Terrain(@glacier_number).world().glacier, portraits = List<Portrait>()
+  var glacier = untouched, portraits = List<Portrait>()
   for i, kept in @portraits {
     glacier = try refilled(glacier, kept.cells)
     portraits.push(Portrait {

@@ -2,9 +2,11 @@ import random
 import ./flesh
 import ./grid { CellId, Point }
 import ./player { Player, played }
+import ./terrain { Terrain }
 
 fn reloaded(snapshot: Snapshot) -> Saga? {
-  (try json.try_decode<Snapshot>(json.encode(snapshot))).open()
+  kept = try json.try_decode<Snapshot>(json.encode(snapshot))
+  kept.open(Terrain(kept.glacier_number).world().glacier)
 }
 
 fn are_alike(a: Saga, b: Saga) -> Bool {
@@ -105,12 +107,12 @@ fn Snapshot.suffer(edit self, damage: Damage) {
 
 test "a kept game that breaks any rule isn't opened" {
   whole = Snapshot(3, played(3, Player {}, 2))
-  expect whole.open() is not none
+  expect reloaded(whole) is not none
   var opened = List<Damage>()
   for damage in Damage.all {
     var snapshot = copy whole
     snapshot.suffer(damage)
-    if snapshot.open() is not none { opened.push(damage) }
+    if reloaded(snapshot) is not none { opened.push(damage) }
   }
 
   expect opened == []
@@ -120,5 +122,5 @@ test "a kept game that goes on after he has woken isn't opened" {
   var snapshot = Snapshot(3, played(3, Player { drains: Terrain(3).hollows }, 3))
   last = snapshot.portraits.size - 1
   snapshot.portraits[last - 1] = snapshot.portraits[last]
-  expect snapshot.open() is none
+  expect reloaded(snapshot) is none
 }
