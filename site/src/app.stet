@@ -6,6 +6,7 @@ import ./controls
 import ./evening { Evening }
 import ./game
 import ./gauges { Gauges, Legend, WaterCount }
+import ./kept_game
 import ./pause { Pause }
 import ./preferences
 import ./rules/glacier { Glacier }
@@ -27,6 +28,17 @@ claim never uses World.rest except [Saga.sleep]
 
 // Water runs only where it's claimed to run downhill.
 claim never uses Glacier.pour except [meltwater.flow]
+
+// Ice forms only where it's claimed to be as thick as the old.
+claim never uses Glacier.freeze except [world.refreeze]
+
+// Nothing goes around the check that a tab is on the furthest glacier.
+claim never uses Storage.set except [
+  kept_game.store,
+  preferences.finish_glacier,
+  preferences.toggle_sound,
+  preferences.retry_failed_save,
+]
 
 // A game that's under way is lost only if the player agrees.
 claim before game.start_over() {
