@@ -47,6 +47,12 @@ h1 { margin: 0 0 0.3em; font-size: clamp(1.1rem, 4.6vmin, 2.4rem); font-weight: 
 .bar { display: block; height: 5px; border-radius: 3px; overflow: hidden; background: #ffffff26; }
 .bar span { display: block; height: 100%; background: var(--bar); }
 
+.tally { display: flex; flex-wrap: wrap; gap: 0 1rem; margin: 0; }
+.tally div { display: flex; flex: 1; align-items: baseline; gap: 0.4em; white-space: nowrap; }
+.tally dt { color: var(--mist); font-size: 0.8em; }
+.tally dd { margin: 0; font-weight: 600; }
+header .tally { margin-top: 0.3rem; }
+
 .advice {
   grid-area: stage;
   place-self: end center;
@@ -141,6 +147,7 @@ dialog.evening {
   .advice { grid-area: advice; padding-block: 0; }
   .gauge dt, main > footer { font-size: 0.7rem; }
   .gauge dd { font-size: 0.9rem; }
+  header .tally { display: block; font-size: 0.8rem; line-height: 1.2; }
   .water-count { display: none; }
   .account { gap: 0.5rem; }
   .account small { margin: 0; }

@@ -5,7 +5,7 @@ import widgets/shortcuts { Command }
 import ./controls
 import ./evening { Evening }
 import ./game
-import ./gauges { Gauges, Legend, WaterCount }
+import ./gauges { Gauges, Legend, Tally, WaterCount }
 import ./kept_game
 import ./pause { Pause }
 import ./preferences
@@ -68,6 +68,7 @@ view Page() {
     <header class.outshone={game.saga.is_god_awake() and game.saga.phase != :night}>
       <h1>"The Cow Licks the Ice"</h1>
       <Gauges/>
+      <Tally/>
     </header>
     <Stage/>
     <p class="advice" role="status">{words.advice(game.saga)}</p>

@@ -2,7 +2,7 @@
 import browser
 import widgets/dialog
 import ./game
-import ./gauges { Gauge }
+import ./gauges { Gauge, Tally }
 import ./keepsake { SaveButton }
 import ./picture/portrait_picture
 import ./rules/god { Part }
@@ -24,6 +24,7 @@ pub view Evening(latest: Portrait) {
       <small>"Glacier {game.glacier_number}"</small>
       <h2>{words.headline(latest)}</h2>
       <p>{words.verdict(latest)}</p>
+      <Tally/>
       <dl class="parts">
         for part in [Part.hair, :face, :beard, :body, :legs] {
           percent = god.percent_of_part(part, latest.glacier)

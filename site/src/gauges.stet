@@ -33,6 +33,14 @@ pub view Gauges() {
   </dl>
 }
 
+// What the stars will be judged by.
+pub view Tally() {
+  <dl class="tally">
+    <div><dt>"Time"</dt><dd>{words.time(game.saga.tenths())}</dd></div>
+    <div><dt>"Freezes"</dt><dd>{words.freezes(game.saga.freezes)}</dd></div>
+  </dl>
+}
+
 pub view Gauge(kind: Literal, label: Str, reading: Str, percent: Int) {
   <div class="gauge {kind}">
     <dt>{label}</dt>

@@ -60,3 +60,8 @@ pub fn let_day_pass(tab: BrowserTab) {
 pub fn agree_to_start_over(tab: BrowserTab) {
   tab.click(css("[role=alertdialog] button", text: "Start over"))
 }
+
+// The time and the freezes, as the header or the dialog shows them.
+pub fn tally(tab: BrowserTab, place: Str) -> List<Text> {
+  tab.texts(css("{place} .tally dd"))[..2]
+}

@@ -1,5 +1,5 @@
 import test_tabs { BrowserTab, becomes_true, css, open_blank_tab, wait }
-import ./helpers { agree_to_start_over, hold_at, let_day_pass, open_slow_game }
+import ./helpers { agree_to_start_over, hold_at, let_day_pass, open_slow_game, tally }
 import ./rules/player { Player, played }
 import ./rules/terrain { Terrain }
 import ./twin { Twin }
@@ -229,4 +229,29 @@ test "dropping a game leaves it open in another tab" {
   first.click("Next glacier")
   wait(1s)
   expect second.screen() == shown and second.texts(css("h2")) == ["Búri is free!"]
+}
+
+test "an evening keeps its time and its freezes, which don't count after sunset" {
+  set_time_limit(10m)
+  var twin = Twin { tab: open_slow_game(), saga: Saga(Terrain(1).world()) }
+  tab = copy twin.tab
+  pocket = Terrain(1).cold_pockets[0].middle
+  twin.hold_at(pocket.x, pocket.y)
+  while twin.saga.world.flesh.temperatures.count(it => it == 0) < 2 { twin.play_frames(1) }
+  twin.let_go()
+  twin.play_frames(twin.saga.daylight_ticks_left() / 15 - 22)
+  twin.hold_at(560.0, 340.0)
+  twin.play_frames(25)
+  twin.let_go()
+  expect twin.saga.phase is :dusk(_) and twin.saga.world.flesh.is_stuck()
+  twin.play_frames(8)
+  expect tally(tab, "dialog") == ["40.0 s", "1"]
+
+  tab.click("Begin day 2")
+  hold_at(tab, pocket.x, pocket.y)
+  wait(8s)
+  tab.pointer_up()
+  expect tally(tab, "header") == ["48.0 s", "2"]
+  tab.reload()
+  expect portraits(tab).size == 1 and tally(tab, "dialog") == ["40.0 s", "1"]
 }

@@ -1,7 +1,7 @@
 // What the page says about the state of the game.
 import ./rules/flesh { blue_point }
 import ./rules/heat
-import ./rules/saga { Day, Portrait, Saga, last_day, waking_percent }
+import ./rules/saga { Day, Freezes, Portrait, Saga, last_day, waking_percent }
 import ./rules/world { World }
 
 pub table day_name(day: Day) -> Str {
@@ -62,3 +62,7 @@ pub fn headline(portrait: Portrait) -> Text {
 }
 
 pub fn caption(portrait: Portrait) -> Text { "Day {portrait.day}: {portrait.percent}%" }
+
+pub fn time(tenths: Int) -> Text { "{tenths / 10}.{tenths % 10} s" }
+
+pub fn freezes(count: Freezes) -> Text { count.map(it => "{it}") else "unknown" }

@@ -19,6 +19,10 @@ pub const waking_percent = 90
 
 pub type Day = Int where 1 <= it <= last_day
 
+// How often the tongue has frozen fast. It's none in a game that was kept before these were
+// counted.
+pub type Freezes = Size?
+
 // Dawn waits for the first lick, and night waits while the portrait is looked at.
 pub type Phase = dawn | daylight(ticks_left: Int) | dusk(ticks_left: Int) | night
 
@@ -32,6 +36,7 @@ pub type Saga {
   pub readonly day: Day = 1,
   pub readonly phase: Phase = :dawn,
   pub readonly portraits: List<Portrait> = [],
+  pub readonly freezes: Freezes = 0,
 }
   // The tongue always starts at the place where the cow's mouth is drawn.
   claim @world.tongue.beads[0] == mouth
@@ -55,12 +60,18 @@ pub fn Saga.new(take world: World) -> Saga {
 }
 
 // A game on the evening of its last portrait. Returns none if its days couldn't have ended so.
-pub fn Saga.at_evening(take world: World, take portraits: List<Portrait>) -> Saga? {
+pub fn Saga.at_evening(
+  take world: World,
+  take portraits: List<Portrait>,
+  freezes: Freezes,
+) -> Saga? {
   proved require world.tongue.beads[0] == mouth
   proved require every i in 0..portraits.size { portraits[i].day == i + 1 }
   claim if result is some(saga) {
     saga.phase == :night and identical(saga.world, world) and identical(saga.portraits, portraits)
   }
+
+  claim if result is some(saga) { saga.freezes == freezes }
 
   latest = try portraits.last()
   for portrait in portraits {
@@ -74,7 +85,8 @@ pub fn Saga.at_evening(take world: World, take portraits: List<Portrait>) -> Sag
   }
 
   if not latest.could_be_shown_at(world.ticks) { return none }
-  Saga { world, day: latest.day, phase: :night, portraits }
+  if freezes is some(count) and count > world.ticks { return none }
+  Saga { world, day: latest.day, phase: :night, portraits, freezes }
 }
 
 // Only his waking can cut a day short.
@@ -106,6 +118,21 @@ pub fn Saga.daylight_ticks_left(self) -> Int {
     :dusk(_) | :night => 0
   }
 }
+
+// The daylight that has been used, over all days. The world's other ticks were dusks and nights.
+pub fn Saga.daylight_ticks_used(self) -> Int {
+  whole_dusk = if @is_god_awake() { waking_ticks } else { dusk_ticks }
+  since_sunset = match @phase {
+    :dawn | :daylight(_) => 0
+    :dusk(ticks_left) => whole_dusk - ticks_left
+    :night => whole_dusk
+  }
+
+  @world.ticks - (@day - 1) * (dusk_ticks + night_ticks) - since_sunset
+}
+
+// The game's time, in tenths of a second.
+pub fn Saga.tenths(self) -> Int { @daylight_ticks_used().ceil_div(ticks_per_second / 10) }
 
 pub fn Saga.tick(edit self, intent: Intent) {
   claim @world.ticks <= old @world.ticks + 1
@@ -139,7 +166,11 @@ pub fn Saga.tick(edit self, intent: Intent) {
   match @phase {
     :dawn => if intent is :reach(_) { @phase = :daylight(day_ticks) }
     :daylight(ticks_left) => {
+      // She breathes from when a stretch sticks until the tongue is home, so that's one freeze.
+      was_breathing = @world.is_breathing()
       @world.tick(intent)
+      if @world.is_breathing() and not was_breathing { @freezes = @freezes.map(count => count + 1) }
+
       percent = god.percent_showing(@world.glacier)
       if ticks_left > 1 and percent < waking_percent {
         @phase = :daylight(ticks_left - 1)

@@ -79,3 +79,61 @@ test "pulling back in time uncovers more than getting stuck does" {
   reckless = played(1, Player { heeds_blue: false }, 1).portraits[0]
   expect careful.percent > reckless.percent + 10
 }
+
+test "the time is the daylight of all the days, rounded up to a tenth of a second" {
+  var saga = new_saga(1), times = List<Int>()
+  for _ in 0..9 {
+    saga.tick(at_his_face)
+    times.push(saga.tenths())
+  }
+
+  expect times == [0, 1, 1, 1, 1, 1, 1, 2, 2]
+  for day in 1..=3 {
+    while saga.portraits.size < day { saga.tick(at_his_face) }
+    while saga.phase != :night {
+      saga.tick(:pull_back)
+      expect saga.tenths() == 400 * day
+    }
+
+    saga.sleep()
+    expect saga.tenths() == 400 * day
+  }
+}
+
+const into_the_cold = Intent.reach(Point { x: 4850, y: 3410 })
+
+fn frozen_stretches(saga: Saga) -> Int { saga.world.flesh.temperatures.count(it => it == 0) }
+
+test "a freeze counts once until the tongue is home, however many stretches stick" {
+  var saga = new_saga(1)
+  for freezes in 1..=2 {
+    while frozen_stretches(saga) == 0 {
+      expect saga.freezes == freezes - 1
+      saga.tick(into_the_cold)
+    }
+
+    var most_frozen = 0
+    while not saga.world.tongue.is_home() {
+      most_frozen = max(most_frozen, frozen_stretches(saga))
+      saga.tick(into_the_cold)
+      expect saga.freezes == freezes
+    }
+
+    expect most_frozen >= 2
+  }
+}
+
+test "a freeze counts on the last tick of daylight, and not on the first of dusk" {
+  // The cold is the same everywhere, so the tip sticks after 307 ticks even if it's coming home.
+  for (ticks_out, freezes) in [(307, 1), (306, 0)] {
+    var saga = Saga(World(Glacier(id => cold_air(id)), mouth) else panic("the mouth is open"))
+    saga.tick(at_his_face)
+    while saga.daylight_ticks_left() > ticks_out { saga.tick(:pull_back) }
+    for _ in 0..307 { saga.tick(:reach(Point { x: 8000, y: 1000 })) }
+    expect frozen_stretches(saga) == 1 and saga.freezes == freezes
+  }
+}
+
+fn cold_air(id: grid.CellId) -> Cell {
+  Cell { chill: 100, ice: if grid.center(id).y > 2600 { 12 } else { 0 } }
+}

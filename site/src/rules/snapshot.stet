@@ -3,7 +3,7 @@
 import json { Json }
 import ./glacier { Cell, Glacier, Units, capacity }
 import ./grid { cell_count, columns }
-import ./saga { Day, Portrait, Saga }
+import ./saga { Day, Freezes, Portrait, Saga }
 import ./terrain { GlacierNumber, mouth }
 import ./world { World }
 
@@ -14,12 +14,13 @@ pub type Contents = (Units, Units, Bool)
 pub data KeptPortrait { percent: Int, cells: List<Contents> }
 
 // The tongue is left out, since the night brings it home anyway. The ticks decide which way the
-// water runs, and when it freezes.
+// water runs and when it freezes, and they give the game's time.
 pub data Snapshot {
   glacier_number: GlacierNumber,
   ticks: Size,
   cells: List<Contents>,
   portraits: List<KeptPortrait>,
+  freezes: Freezes,
 }
 
 pub Snapshot is Json { is_saved = true }
@@ -36,6 +37,7 @@ pub fn Snapshot.new(glacier_number: GlacierNumber, saga: Saga) -> Snapshot {
       percent: it.percent,
       cells: contents_of(it.glacier),
     }),
+    freezes: saga.freezes,
   }
 }
 
@@ -46,6 +48,7 @@ fn contents_of(glacier: Glacier) -> List<Contents> {
 spec fn Snapshot.is_of(self, saga: Saga) -> Bool {
   saga.phase == :night
     and @ticks == saga.world.ticks
+    and @freezes == saga.freezes
     and holds(saga.world.glacier, @cells)
     and @portraits.size == saga.portraits.size
     and every i in 0..@portraits.size {
@@ -77,7 +80,8 @@ pub fn Snapshot.open(self, untouched: Glacier) -> Saga? {
     })
   }
 
-  Saga.at_evening(try World(try refilled(glacier, @cells), mouth, ticks: @ticks), portraits)
+  world = try World(try refilled(glacier, @cells), mouth, ticks: @ticks)
+  Saga.at_evening(world, portraits, @freezes)
 }
 
 // The same glacier later on, or none if melting, running and freezing couldn't leave it like that.

@@ -11,6 +11,7 @@ fn reloaded(snapshot: Snapshot) -> Saga? {
 
 fn are_alike(a: Saga, b: Saga) -> Bool {
   (a.day, a.phase, a.world.ticks) == (b.day, b.phase, b.world.ticks)
+    and (a.tenths(), a.freezes) == (b.tenths(), b.freezes)
     and a.world.glacier.cells == b.world.glacier.cells
     and a.portraits == b.portraits
 }
@@ -69,6 +70,7 @@ type Damage =
   | no_portraits
   | four_portraits
   | tick_added
+  | endless_freezes
   | other_glacier
 
 fn last_with(cells: [Contents], is_wanted: fn(Contents) -> Bool) -> CellId {
@@ -101,6 +103,7 @@ fn Snapshot.suffer(edit self, damage: Damage) {
     :no_portraits => @portraits.clear()
     :four_portraits => @portraits.grow_by(2, copy @portraits[1])
     :tick_added => @ticks += 1
+    :endless_freezes => @freezes = 1 << 56
     :other_glacier => @glacier_number += 1
   }
 }
