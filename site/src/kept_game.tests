@@ -103,7 +103,7 @@ test "a kept game that's damaged, missing or another glacier's leaves a fresh on
   set_time_limit(10m)
   whole = evening(3, 1)
   var wetter = copy whole, flattering = copy whole
-  wetter.cells[60 * 120 + 100].1 += 1
+  wetter.cells[60 * 120 + 100] = snapshot.pack((12, 1, false))
   flattering.portraits[0].percent += 1
   text = json.encode(whole)
   remember(3, text)
@@ -117,7 +117,7 @@ test "a kept game that's damaged, missing or another glacier's leaves a fresh on
     none,
     "",
     "null",
-    text.replace("[12,0,false]", "[13,-1,false]"),
+    text.replace(",12,12,", ",25,-1,"),
     json.encode(evening(2, 1)),
   ]
   for game in unfit {

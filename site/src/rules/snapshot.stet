@@ -7,23 +7,65 @@ import ./saga { Day, Freezes, Portrait, Saga }
 import ./terrain { GlacierNumber, mouth }
 import ./world { World }
 
-// A cell's ice, its water and whether it has refrozen. The glacier's number gives the rest. With
-// a name on each, a whole game would take half of what a browser can store.
+// A cell's ice, its water and whether it has refrozen. The glacier's number gives the rest.
 pub type Contents = (Units, Units, Bool)
 
-pub data KeptPortrait { percent: Int, cells: List<Contents> }
+// Those are kept as the three digits of one number. Written out, nine games wouldn't fit in a
+// browser.
+const base = capacity + 1
+pub type Packed = Int where 0 <= it < 2 * base * base
+
+pub fn pack(contents: Contents) -> Packed {
+  claim unpack(result) == contents
+
+  (ice, water, has_refrozen) = contents
+  ice + base * (water + (if has_refrozen { base } else { 0 }))
+}
+
+pub fn unpack(packed: Packed) -> Contents {
+  (packed % base, packed / base % base, packed >= base * base)
+}
+
+pub data KeptPortrait { percent: Int, cells: List<Packed> }
 
 // The tongue is left out, since the night brings it home anyway. The ticks decide which way the
 // water runs and when it freezes, and they give the game's time.
 pub data Snapshot {
-  glacier_number: GlacierNumber,
+  glacier_number: Int,
   ticks: Size,
-  cells: List<Contents>,
+  cells: List<Packed>,
   portraits: List<KeptPortrait>,
   freezes: Freezes,
 }
 
-pub Snapshot is Json { is_saved = true }
+pub Snapshot is Json {
+  is_saved = true
+  version = 2
+
+  fn upgrade(take old: SnapshotV1) -> Snapshot {
+    Snapshot {
+      glacier_number: old.glacier_number,
+      ticks: old.ticks,
+      cells: old.cells.map(pack),
+      portraits: old.portraits.map(it => KeptPortrait {
+        percent: it.percent,
+        cells: it.cells.map(pack),
+      }),
+      freezes: none,
+    }
+  }
+}
+
+// What the page kept when it had 9,999 glaciers.
+data SnapshotV1 {
+  glacier_number: Int,
+  ticks: Size,
+  cells: List<Contents>,
+  portraits: List<KeptPortraitV1>,
+}
+
+data KeptPortraitV1 { percent: Int, cells: List<Contents> }
+pub SnapshotV1 is Json
 
 pub fn Snapshot.new(glacier_number: GlacierNumber, saga: Saga) -> Snapshot {
   require saga.phase == :night
@@ -41,8 +83,8 @@ pub fn Snapshot.new(glacier_number: GlacierNumber, saga: Saga) -> Snapshot {
   }
 }
 
-fn contents_of(glacier: Glacier) -> List<Contents> {
-  glacier.cells.map(cell => (cell.ice, cell.water, cell.has_refrozen))
+fn contents_of(glacier: Glacier) -> List<Packed> {
+  glacier.cells.map(cell => pack((cell.ice, cell.water, cell.has_refrozen)))
 }
 
 spec fn Snapshot.is_of(self, saga: Saga) -> Bool {
@@ -57,9 +99,10 @@ spec fn Snapshot.is_of(self, saga: Saga) -> Bool {
     }
 }
 
-spec fn holds(glacier: Glacier, cells: [Contents]) -> Bool {
+spec fn holds(glacier: Glacier, cells: [Packed]) -> Bool {
   cells.size == cell_count and every id in 0..cell_count {
-    cells[id] == (glacier.cells[id].ice, glacier.cells[id].water, glacier.cells[id].has_refrozen)
+    unpack(cells[id])
+      == (glacier.cells[id].ice, glacier.cells[id].water, glacier.cells[id].has_refrozen)
   }
 }
 
@@ -85,9 +128,10 @@ pub fn Snapshot.open(self, untouched: Glacier) -> Saga? {
 }
 
 // The same glacier later on, or none if melting, running and freezing couldn't leave it like that.
-fn refilled(earlier: Glacier, cells: [Contents]) -> Glacier? {
-  claim if result is some(later) { later.units() == earlier.units() and holds(later, cells) }
+fn refilled(earlier: Glacier, packed: [Packed]) -> Glacier? {
+  claim if result is some(later) { later.units() == earlier.units() and holds(later, packed) }
 
+  cells = packed.map(unpack)
   if cells.size != cell_count or cells.any(((ice, water, _)) => ice + water > capacity) {
     return none
   }

@@ -1,6 +1,7 @@
 import random
 import ./flesh
 import ./grid { CellId, Point }
+import ./old_page
 import ./player { Player, played }
 import ./terrain { Terrain }
 
@@ -79,24 +80,25 @@ fn last_with(cells: [Contents], is_wanted: fn(Contents) -> Bool) -> CellId {
 
 // Apart from the first few, these keep the total, so that some other check has to notice them.
 fn Snapshot.suffer(edit self, damage: Damage) {
-  wet = @cells.find_where(it => it.1 > 0) else panic("this game has meltwater")
-  rime = last_with(@cells, it => it == (12, 0, false))
-  pool = last_with(@portraits[1].cells, it => it == (40, 0, true))
+  var cells = @cells.map(unpack)
+  wet = cells.find_where(it => it.1 > 0) else panic("this game has meltwater")
+  rime = last_with(cells, it => it == (12, 0, false))
+  pool = last_with(@portraits[1].cells.map(unpack), it => it == (40, 0, true))
   if damage is :unit_lost | :overfull_cell | :water_in_rock | :water_in_sky | :old_ice_grown {
-    @cells[wet].1 -= 1
+    cells[wet].1 -= 1
   }
 
   match damage {
-    :unit_added => @cells[rime].1 += 1
+    :unit_added => cells[rime].1 += 1
     :unit_lost => {}
-    :unit_added_to_portrait => @portraits[0].cells[rime].1 += 1
-    :overfull_cell => @cells[pool].1 += 1
-    :cell_missing => @cells.truncate(cell_count - 1)
-    :water_in_rock => @cells[cell_count - 1].1 += 1
-    :water_in_sky => @cells[0].1 += 1
-    :old_ice_grown => @cells[rime].0 += 1
-    :refrozen_ice_made_old => @cells[pool].2 = false
-    :melted_at_dusk => @cells[rime] = (11, 1, false)
+    :unit_added_to_portrait => @portraits[0].cells[rime] = pack((12, 1, false))
+    :overfull_cell => cells[pool].1 += 1
+    :cell_missing => cells.truncate(cell_count - 1)
+    :water_in_rock => cells[cell_count - 1].1 += 1
+    :water_in_sky => cells[0].1 += 1
+    :old_ice_grown => cells[rime].0 += 1
+    :refrozen_ice_made_old => cells[pool].2 = false
+    :melted_at_dusk => cells[rime] = (11, 1, false)
     :wrong_percent => @portraits[0].percent += 1
     :portraits_swapped => @portraits.reverse()
     :portrait_missing => _ = @portraits.remove(0)
@@ -106,6 +108,8 @@ fn Snapshot.suffer(edit self, damage: Damage) {
     :endless_freezes => @freezes = 1 << 56
     :other_glacier => @glacier_number += 1
   }
+
+  @cells = cells.map(pack)
 }
 
 test "a kept game that breaks any rule isn't opened" {
@@ -126,4 +130,18 @@ test "a kept game that goes on after he has woken isn't opened" {
   last = snapshot.portraits.size - 1
   snapshot.portraits[last - 1] = snapshot.portraits[last]
   expect reloaded(snapshot) is none
+}
+
+test "each evening that the old page kept opens with its time, and its freezes stay unknown" {
+  for days in 1..=2 {
+    saga = played(1, Player {}, days)
+    kept = json.decode<Snapshot>(old_page.kept_game(1, saga))
+    expect kept == Snapshot { ..Snapshot(1, saga), freezes: none }
+
+    var again = reloaded(kept) else panic("a real evening was refused")
+    expect again.tenths() == saga.tenths()
+    again.sleep()
+    while again.phase != :night { again.tick(:reach(Point { x: 4850, y: 3410 })) }
+    expect reloaded(Snapshot(1, again)) is some(later) and later.freezes is none
+  }
 }
