@@ -92,7 +92,7 @@ main > footer {
   vertical-align: -0.15em;
 }
 .salt { --swatch: #f5e6c4; }
-.cold { --swatch: #6254c8; }
+.cold { --swatch: #2a5c4e; }
 .hollow { --swatch: #12203f; }
 .refrozen { --swatch: #60d2d0; }
 

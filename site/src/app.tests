@@ -17,7 +17,7 @@ test "hollows and cold pockets are drawn where the rules have them" {
 
   for pocket in Terrain(1).cold_pockets {
     color = color_at(tab, pocket.middle.x, pocket.middle.y)
-    expect color.g < 140 and color.b > 160
+    expect color.g < 140 and color.g > color.b and color.g > color.r
   }
 }
 

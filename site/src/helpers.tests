@@ -28,7 +28,7 @@ pub fn is_pink(color: TestColor) -> Bool {
   color.r > 170 and color.r > color.g + 40 and color.b > color.g + 10
 }
 
-// This is the blue of cold flesh, and not the violet of a cold pocket.
+// This is the blue of cold flesh, and not that of the ice.
 pub fn is_blue(color: TestColor) -> Bool {
   color.b > 190 and color.b > color.r + 90 and color.g > color.r + 25 and color.b > color.g + 35
 }
@@ -62,6 +62,4 @@ pub fn agree_to_start_over(tab: BrowserTab) {
 }
 
 // The time and the freezes, as the header or the dialog shows them.
-pub fn tally(tab: BrowserTab, place: Str) -> List<Text> {
-  tab.texts(css("{place} .tally dd"))[..2]
-}
+pub fn tally(tab: BrowserTab, place: Str) -> List<Text> { tab.texts(css("{place} .tally dd"))[..2] }

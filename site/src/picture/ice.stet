@@ -157,20 +157,22 @@ fn add_water(pen: Pen, glacier: Glacier, id: CellId) {
   }
 }
 
-// The cold stays where it is even when the ice has gone, so this is drawn over both.
+// The cold stays where it is even when the ice has gone, so this is drawn over both. It's a dark
+// green, so that a blue stretch and its white flash stand out.
 pub fn draw_cold_pocket(pen: Pen, pocket: Circle, seconds: F64) {
   pen.save()
   pen.translate(pocket.middle.x, pocket.middle.y)
-  haze = pen.create_radial_gradient(0, 0, pocket.radius * 0.3, 0, 0, pocket.radius)
-  haze.add_color_stop(0, "rgb(62 36 170 / 0.6)")
-  haze.add_color_stop(1, "rgb(84 70 210 / 0)")
+  haze = pen.create_radial_gradient(0, 0, pocket.radius * 0.4, 0, 0, pocket.radius)
+  haze.add_color_stop(0, "rgb(0 56 22 / 0.66)")
+  haze.add_color_stop(0.5, "rgb(0 76 40 / 0.42)")
+  haze.add_color_stop(1, "rgb(0 110 70 / 0)")
   pen.fill_style = haze
   pen.fill_rect(-pocket.radius, -pocket.radius, 2.0 * pocket.radius, 2.0 * pocket.radius)
   pen.rotate(seconds * 0.15 + pocket.radius)
   for _ in 0..6 {
     stroke(
       pen,
-      "rgb(226 222 255 / 0.7)",
+      "rgb(226 255 232 / 0.7)",
       1.5,
       "M0 3V30 M-7 19L0 12L7 19 M-4 26L0 22L4 26 M24 42h0.1",
     )

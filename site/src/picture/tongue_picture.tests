@@ -1,6 +1,7 @@
 import test_tabs { TestColor }
 import ../helpers { color_at, is_blue, is_pink }
 import ../rules/grid { vector }
+import ../rules/terrain { Terrain }
 import ../twin { Twin }
 
 test "every temperature from the blue point down is plainly blue, and warm flesh is pink" {
@@ -60,4 +61,22 @@ test "each stretch has its own color, so the middle turns blue under a pink tip"
   white = beads.filter(place => is_white(color_at(twin.tab, place.pixels().x, place.pixels().y)))
   expect not stuck.is_empty() and stuck.all(place => white.has(place))
   expect white.all(place => stuck.any(other => place.is_within(250, other)))
+}
+
+test "a blue stretch stands out against the cold pocket that it lies in" with test_tabs {
+  set_time_limit(120s)
+  var twin = Twin()
+  heart = Terrain(1).cold_pockets[0].middle
+  twin.hold_at(heart.x, heart.y)
+  while twin.saga.world.flesh.temperatures[0] > blue_point { twin.play_frames(1) }
+  warning = drawn(twin, 0)
+  twin.let_go()
+  twin.play_frames(4)
+
+  // This ring takes in the tunnel, the god and the ice.
+  for step in 0..8 {
+    at = heart + vector(F64(step).cos(), F64(step).sin()) * 38.0
+    ground = color_at(twin.tab, at.x, at.y)
+    expect is_blue(warning) and warning.b > ground.b + 120 and ground.b < ground.g + 10
+  }
 }
