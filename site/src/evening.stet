@@ -37,9 +37,11 @@ pub view Evening(latest: Portrait) {
             "Begin day {latest.day + 1}"
           </button>
         } else {
-          <button class="primary" autofocus on.click={game.start_next_glacier()}>
-            "Next glacier"
-          </button>
+          if game.next_glacier is not none {
+            <button class="primary" autofocus on.click={game.start_next_glacier()}>
+              "Next glacier"
+            </button>
+          }
           <button on.click={await game.ask_to_start_over()}>"Try this one again"</button>
           <SaveButton/>
         }

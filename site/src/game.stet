@@ -4,10 +4,11 @@ import ./controls
 import ./kept_game
 import ./picture/ice { Layers }
 import ./preferences
+import ./rules/designs { GlacierNumber }
 import ./rules/pace { Pace }
 import ./rules/saga { Saga }
 import ./rules/snapshot { Snapshot }
-import ./rules/terrain { GlacierNumber, Terrain, glacier_after }
+import ./rules/terrain { Terrain }
 import ./rules/world { ticks_per_second }
 
 pub var glacier_number: GlacierNumber = preferences.glacier
@@ -15,9 +16,11 @@ pub var glacier_number: GlacierNumber = preferences.glacier
 // A kept game is checked against the untouched glacier, and the layers are painted from that too.
 var first_dawn = Saga(Terrain(@glacier_number).world())
 pub var saga = kept_game.open(@glacier_number, @first_dawn.world.glacier) else @first_dawn
-pub var layers = Layers(@first_dawn.world.glacier, Terrain(@glacier_number).cold_pockets)
+pub var layers = Layers(@glacier_number, @first_dawn.world.glacier)
 pub var is_paused = false
 var pace = Pace()
+
+pub live next_glacier = GlacierNumber.of(@glacier_number + 1)
 
 // Moves the game on for one frame.
 pub fn advance(seconds: F64) {
@@ -63,19 +66,19 @@ fn start_over() {
 
 // A tab that catches up with another leaves alone the game that's kept on their glacier.
 pub fn start_next_glacier() {
+  next = @next_glacier else return
   kept_game.drop(@glacier_number)
   preferences.finish_glacier(@glacier_number)
-  @glacier_number = glacier_after(@glacier_number)
+  @glacier_number = next
   start_game()
 }
 
 fn start_game() {
   controls.let_go()
   resume()
-  terrain = Terrain(@glacier_number)
-  @first_dawn = Saga(terrain.world())
+  @first_dawn = Saga(Terrain(@glacier_number).world())
   @saga = @first_dawn
-  @layers = Layers(@first_dawn.world.glacier, terrain.cold_pockets)
+  @layers = Layers(@glacier_number, @first_dawn.world.glacier)
 }
 
 pub fn pause() {

@@ -2,10 +2,10 @@
 // so no tab hears of another's.
 import json
 import ./preferences
+import ./rules/designs { GlacierNumber }
 import ./rules/glacier { Glacier }
 import ./rules/saga { Saga }
 import ./rules/snapshot { Snapshot }
-import ./rules/terrain { GlacierNumber }
 
 const storage_key = "game"
 

@@ -1,6 +1,6 @@
 import test_tabs { BrowserTab, becomes_true, css, open_blank_tab, wait }
 import ./helpers { agree_to_start_over, hold_at, let_day_pass, open_slow_game, tally }
-import ./rules/player { Player, played }
+import ./rules/player { Player, champion, played }
 import ./rules/terrain { Terrain }
 import ./twin { Twin }
 
@@ -172,7 +172,7 @@ test "starting over on day 2 drops the kept game only if the player agrees" {
 
 test "trying a glacier again drops its game, even if the browser has no room" {
   set_time_limit(10m)
-  remember(3, json.encode(Snapshot(3, played(3, Player { drains: Terrain(3).hollows }, 3))))
+  remember(3, json.encode(Snapshot(3, played(3, champion(3), 3))))
   tab = open_slow_game()
   expect tab.texts(css("h2")) == ["Búri is free!"]
   tab.set_storage_full(true)
@@ -183,14 +183,14 @@ test "trying a glacier again drops its game, even if the browser has no room" {
 
 test "a glacier that was reached while the browser had no room is kept once it has" {
   set_time_limit(10m)
-  remember(9, json.encode(evening(9, 3)))
+  remember(8, json.encode(evening(8, 3)))
   tab = open_slow_game()
   tab.set_storage_full(true)
   tab.click("Next glacier")
   tab.set_storage_full(false)
   let_day_pass(tab)
   tab.reload()
-  expect tab.is_visible("Glacier 10") and portraits(tab) == ["Day 1: 0%"]
+  expect tab.is_visible("Glacier 9") and portraits(tab) == ["Day 1: 0%"]
 }
 
 test "a tab on an earlier glacier neither replaces nor drops the kept game" {

@@ -1,30 +1,33 @@
 // What the browser remembers from one visit to the next.
 import json { Json }
 import storage
-import ./rules/terrain { GlacierNumber, glacier_after, last_glacier }
+import ./rules/designs { GlacierNumber, last_glacier }
 
-data Preferences { glacier: GlacierNumber = 1, has_sound: Bool = true }
+// The page used to have this many glaciers.
+type OldGlacierNumber = Int where 1 <= it <= 9999
+
+data Preferences { glacier: OldGlacierNumber = 1, has_sound: Bool = true }
 Preferences is Json
 
 fn Preferences.finish_glacier(edit self, finished: GlacierNumber) {
   // No progress is lost, even if another tab has got further.
   claim if finished < last_glacier { @glacier == max(old @glacier, finished + 1) }
 
-  if finished >= @glacier { @glacier = glacier_after(finished) }
+  if finished >= @glacier { @glacier = finished + 1 }
 }
 
 const storage_key = "preferences"
 
 live saved = storage.slot(storage_key, Preferences {})
 
-pub live glacier = @saved.value.glacier
+pub live glacier: GlacierNumber = min(@saved.value.glacier, last_glacier)
 pub live has_sound = @saved.value.has_sound
 
 // Whether this is the glacier that a new tab would open.
 pub fn is_furthest(number: GlacierNumber) -> Bool {
   // The slot doesn't hear of other tabs while its own save has failed, so this goes around it.
   text = Storage.get(:local, storage_key) else ""
-  number == (json.try_decode<Preferences>(text) else Preferences {}).glacier
+  number == min((json.try_decode<Preferences>(text) else Preferences {}).glacier, last_glacier)
 }
 
 // An empty change is enough to save whatever there was no room for earlier.

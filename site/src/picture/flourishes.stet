@@ -2,7 +2,7 @@
 import browser
 import math { pi, tau }
 import ../rules/god
-import ../rules/grid { vector }
+import ../rules/grid { Vector, vector }
 import ../rules/world { World }
 import ./brush { Pen, disc, fill, glow, jitter, stroke }
 import ./god_picture
@@ -32,8 +32,7 @@ pub fn draw_snores(pen: Pen, seconds: F64) {
 }
 
 // Rings show a new player where to press.
-pub fn draw_invitation(pen: Pen, seconds: F64) {
-  at = god.to_world(vector(0.0, 24.0))
+pub fn draw_invitation(pen: Pen, at: Vector, seconds: F64) {
   age = (seconds * 0.8).floor_mod(1.0)
   disc(pen, "rgb(255 255 255 / {0.7 * (1.0 - age)})", at, 12.0 + 30.0 * age)
   disc(pen, "#fff", at, 12.0)

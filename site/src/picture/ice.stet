@@ -1,9 +1,10 @@
 // Draws the glacier, its tunnels and its meltwater.
 import browser
 import math { tau }
+import ../rules/designs { GlacierNumber, design }
 import ../rules/glacier { Cell, Glacier, capacity }
-import ../rules/grid { CellId, Vector, columns, vector }
-import ../rules/terrain { Circle }
+import ../rules/grid { CellId, Vector, cell_count, columns, vector }
+import ../rules/terrain { Circle, Terrain }
 import ./camera { world_height, world_width }
 import ./god_picture
 import ./outline { cell_pixels, outlines }
@@ -19,17 +20,21 @@ pub data Layers {
   empty_cave: HTMLCanvasElement,
   frost: HTMLCanvasElement,
   cold_pockets: List<Circle>,
+  first_lick: Vector,
 }
 
-pub fn Layers.new(glacier: Glacier, cold_pockets: [Circle]) -> Layers {
-  cave = paint_cave(glacier)
+pub fn Layers.new(number: GlacierNumber, untouched: Glacier) -> Layers {
+  terrain = Terrain(number)
+  cave = paint_cave(untouched, terrain)
   god_picture.lay_down(cave)
   god_picture.draw(cave)
+  (x, y) = design(number).first_lick
   Layers {
     cave: cave.canvas,
-    empty_cave: paint_cave(glacier).canvas,
-    frost: paint_frost(glacier),
-    cold_pockets,
+    empty_cave: paint_cave(untouched, terrain).canvas,
+    frost: paint_frost(untouched, design(number).tint),
+    cold_pockets: terrain.cold_pockets,
+    first_lick: vector(F64(x), F64(y)),
   }
 }
 
@@ -43,24 +48,58 @@ fn shape_of(glacier: Glacier, is_inside: fn(Cell) -> Bool) -> Path2D {
   polygons(outlines(glacier.cells.map(cell => is_inside(cell))))
 }
 
-fn paint_cave(glacier: Glacier) -> Pen {
+fn paint_cave(glacier: Glacier, terrain: Terrain) -> Pen {
   pen = new_layer()
+  pen.save()
 
-  // The first outline is the outermost, so this takes in the hollows too.
-  pen.clip(polygons(outlines(glacier.cells.map(cell => cell.ice > 0))[..1]))
+  // An open cell that's well below the surface is in a hollow.
+  is_in_cave = List.filled_by(cell_count, id => {
+    glacier.cells[id].ice > 0 or (not glacier.is_solid(id) and grid.center(id).pixels().y > 300.0)
+  })
+
+  pen.clip(polygons(outlines(is_in_cave)))
   pen.fill_style = shading(pen, 250.0, world_height, ["#1d3557", "#12203f", "#0b1229"])
   pen.fill_rect(0, 0, world_width, world_height)
   paint_facets(pen, 0.035)
+  pen.restore()
+  for i, boulder in terrain.boulders { paint_boulder(pen, boulder, i) }
   pen
 }
 
-fn paint_frost(glacier: Glacier) -> HTMLCanvasElement {
+// It's a fan of faces round an uneven peak, and is lit from the top left.
+fn paint_boulder(pen: Pen, boulder: Circle, number: Int) {
+  Circle { middle, radius } = boulder
+  peak = middle + vector(jitter(number, 0) - 0.7, jitter(number, 1) - 0.8) * radius * 0.5
+  rim = List.filled_by(11, corner => {
+    angle = (F64(corner) + 0.5 * jitter(number, corner)) * tau / 11.0
+    middle + vector(angle.cos(), angle.sin()) * (radius + 1.0)
+  })
+
+  for i, corner in rim {
+    light = 33.0 - 9.0 * (corner - middle).dot(vector(0.4, 1.0)) / radius + 5.0 * jitter(i, number)
+    face = polygons([[peak, corner, rim[(i + 1) % rim.size]]])
+    pen.fill_style = "hsl(24 14% {light}%)"
+    pen.fill(face)
+    trace(pen, "hsl(24 14% {light}%)", 1.0, face)
+  }
+
+  trace(pen, "#2b2320", 2.0, polygons([rim]))
+}
+
+fn paint_frost(glacier: Glacier, tint: (Int, Int)) -> HTMLCanvasElement {
+  (hue, saturation) = tint
   pen = new_layer()
-  pen.fill_style = shading(pen, 240.0, world_height, ["#bfe9f2", "#79c0dc", "#4a93c0", "#2b5f97"])
+  pen.fill_style = shading(pen, 240.0, world_height, [
+    "hsl({hue - 9} {saturation + 10}% 85%)",
+    "hsl({hue - 3} {saturation + 3}% 67%)",
+    "hsl({hue + 3} {saturation - 8}% 52%)",
+    "hsl({hue + 11} {saturation}% 38%)",
+  ])
   pen.fill_rect(0, 0, world_width, world_height)
   paint_facets(pen, 0.13)
   paint_salt(pen, glacier)
   paint_shadow_of_god(pen)
+  paint_salt_grains(pen, glacier)
   pen.canvas
 }
 
@@ -106,10 +145,14 @@ fn paint_salt(pen: Pen, glacier: Glacier) {
   trace(pen, "rgb(255 244 214 / 0.22)", 7.0, veins)
   pen.fill_style = "rgb(255 246 226 / 0.62)"
   pen.fill(veins)
+}
+
+// These go over his shadow, so that a vein can be followed through him and through the cold.
+fn paint_salt_grains(pen: Pen, glacier: Glacier) {
   for id, cell in glacier.cells {
     if cell.ground != :salt { continue }
     at = grid.center(id).pixels() + vector(jitter(id, 0) - 0.5, jitter(id, 1) - 0.5) * cell_pixels
-    disc(pen, if id % 3 == 0 { "#e3b36b" } else { "#fff" }, at, 0.5 + 1.1 * jitter(id, 2))
+    disc(pen, if id % 3 == 0 { "#e3b36b" } else { "#fff" }, at, 0.7 + 1.2 * jitter(id, 2))
   }
 }
 

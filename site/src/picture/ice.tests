@@ -70,3 +70,16 @@ test "water that drains into a hollow is seen to fall" {
 
   expect not falling.is_empty() and falling.all(look => look == :water)
 }
+
+test "boulders are drawn where the rules have them" {
+  set_time_limit(120s)
+  tab = test_tabs.open_blank_tab()
+  tab.store(:local, "preferences", `{"glacier":3}`)
+  tab.visit("/")
+  test_tabs.wait(100ms)
+  for boulder in Terrain(3).boulders {
+    inside = color_at(tab, boulder.middle.x, boulder.middle.y + boulder.radius - 14.0)
+    outside = color_at(tab, boulder.middle.x + boulder.radius + 8.0, boulder.middle.y)
+    expect inside.b < inside.r < 140 and outside.b > 140
+  }
+}

@@ -26,7 +26,10 @@ pub fn draw(pen: Pen, saga: Saga, layers: Layers, seconds: F64) {
   tongue_picture.draw(pen, saga.world, seconds)
 
   flourishes.draw_chips(pen, saga.world, seconds)
-  if saga.phase == :dawn and saga.day == 1 { flourishes.draw_invitation(pen, seconds) }
+  if saga.phase == :dawn and saga.day == 1 {
+    flourishes.draw_invitation(pen, layers.first_lick, seconds)
+  }
+
   if saga.is_god_awake() { flourishes.draw_rising(pen, rising_progress(saga), seconds) }
 }
 

@@ -1,16 +1,21 @@
 // A simple player, for tests that need a whole game.
+import ./designs { GlacierNumber }
 import ./flesh { blood_heat, degree }
 import ./god
-import ./grid { Point }
+import ./grid { Point, Vector, vector }
 import ./motion
 import ./saga { Saga }
-import ./terrain { Circle, GlacierNumber, Terrain }
+import ./terrain { Circle, Terrain }
 import ./world { Intent, World }
 
 // It digs to each of `drains`, and then licks the nearest ice that hides the god.
 pub data Player {
   drains: List<Circle> = [],
   heeds_blue: Bool = true,
+  lets_go_at_degrees: Int = 9,
+  // It goes by these each time that it sets out, so as not to run into a boulder.
+  way_in: List<Vector> = [],
+  steps_in: Size = 0,
   is_resting: Bool = false,
   last_busy_tick: Int = 0,
 }
@@ -18,11 +23,17 @@ pub data Player {
 pub fn Player.decide(edit self, world: World) -> Intent {
   if @is_resting or not world.licked.is_empty() { @last_busy_tick = world.ticks }
   if world.flesh.coldest() == blood_heat { @is_resting = false }
-  if @heeds_blue and world.flesh.coldest() <= 9 * degree { @is_resting = true }
+  if @heeds_blue and world.flesh.coldest() <= @lets_go_at_degrees * degree { @is_resting = true }
   if world.ticks - @last_busy_tick > 150 { @is_resting = true }
   if @is_resting { return :pull_back }
 
   tip = world.tongue.tip().pixels()
+  if world.tongue.is_home() { @steps_in = 0 }
+  if @way_in.get(@steps_in) is some(step) {
+    if (step - tip).length() <= 30.0 { @steps_in += 1 }
+    return :reach(Point.near(step))
+  }
+
   @drains.retain(drain => (drain.middle - tip).length() > 30.0)
   if @drains.first() is some(drain) { return :reach(Point.near(drain.middle)) }
 
@@ -31,6 +42,27 @@ pub fn Player.decide(edit self, world: World) -> Intent {
   nearest =
     hidden.min_by(patch => grid.center(patch.cell).distance_squared(ahead)) else return :pull_back
   :reach(grid.center(nearest.cell))
+}
+
+// A player who wins under par and never freezes. These were the best of 240 random routes each.
+pub table champion(number: GlacierNumber) -> Player {
+  1    => route(9, [(370, 250)], [(400, 480), (230, 540), (400, 570), (330, 420), (630, 670)])
+  2    => route(6, [(310, 300)], [(320, 600), (560, 530), (670, 660)])
+  3    => route(7, [(310, 260)], [(260, 570), (500, 480), (590, 650)])
+  4    => route(6, [(300, 370)], [(630, 440), (530, 680)])
+  5    => route(9, [(270, 360)], [(490, 530), (340, 640), (600, 450), (670, 650)])
+  6    => route(8, [(340, 370)], [(450, 470), (240, 590), (540, 410), (590, 680)])
+  7    => route(7, [(670, 210), (650, 380)], [(590, 650), (360, 650)])
+  8    => route(10, [(580, 210), (540, 400)], [(680, 480), (680, 660)])
+  else => route(12, [(640, 210), (580, 380)], [(450, 410), (580, 680)])
+}
+
+fn route(lets_go_at_degrees: Int, way_in: [(Int, Int)], drains: [(Int, Int)]) -> Player {
+  Player {
+    lets_go_at_degrees,
+    way_in: way_in.map(((x, y)) => vector(F64(x), F64(y))),
+    drains: drains.map(((x, y)) => Circle { middle: vector(F64(x), F64(y)), radius: 0.0 }),
+  }
 }
 
 // The game on its evening after so many days.

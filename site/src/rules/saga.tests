@@ -1,10 +1,11 @@
+import ./designs { GlacierNumber }
 import ./flesh
 import ./glacier { Cell }
 import ./grid { Point }
 import ./player { Player, played }
 import ./terrain { Terrain }
 
-fn new_saga(number: terrain.GlacierNumber) -> Saga { Saga(Terrain(number).world()) }
+fn new_saga(number: GlacierNumber) -> Saga { Saga(Terrain(number).world()) }
 
 const at_his_face = Intent.reach(Point { x: 3400, y: 4100 })
 
@@ -63,15 +64,6 @@ test "there are three days and no more" {
 
   expect saga.is_over() and not saga.is_god_awake()
   expect saga.portraits.map(it => (it.day, it.percent)) == [(1, 0), (2, 0), (3, 0)]
-}
-
-test "a player who drains the meltwater can free the god from each of the first glaciers" {
-  set_time_limit(120s)
-  for number in 1..=6 {
-    saga = played(number, Player { drains: Terrain(number).hollows }, 3)
-    expect saga.is_god_awake() and saga.is_over()
-    expect saga.portraits.count(portrait => portrait.percent >= 90) == 1
-  }
 }
 
 test "pulling back in time uncovers more than getting stuck does" {

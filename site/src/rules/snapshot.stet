@@ -1,10 +1,11 @@
 // A game on one of its evenings, in the form that the browser keeps. What comes back may have been
 // damaged, so it's checked against the rules before it's a game again.
 import json { Json }
+import ./designs { GlacierNumber }
 import ./glacier { Cell, Glacier, Units, capacity }
 import ./grid { cell_count, columns }
 import ./saga { Day, Freezes, Portrait, Saga }
-import ./terrain { GlacierNumber, mouth }
+import ./terrain { mouth }
 import ./world { World }
 
 // A cell's ice, its water and whether it has refrozen. The glacier's number gives the rest.

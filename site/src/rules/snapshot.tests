@@ -2,7 +2,7 @@ import random
 import ./flesh
 import ./grid { CellId, Point }
 import ./old_page
-import ./player { Player, played }
+import ./player { Player, champion, played }
 import ./terrain { Terrain }
 
 fn reloaded(snapshot: Snapshot) -> Saga? {
@@ -20,8 +20,8 @@ fn are_alike(a: Saga, b: Saga) -> Bool {
 test "each evening of a good game opens again as it was, up to the one on which he wakes" {
   set_time_limit(120s)
   for days in 1..=3 {
-    saga = played(3, Player { drains: Terrain(3).hollows }, days)
-    expect reloaded(Snapshot(3, saga)) is some(again) and are_alike(again, saga)
+    saga = played(9, champion(9), days)
+    expect reloaded(Snapshot(9, saga)) is some(again) and are_alike(again, saga)
     expect days < 3 or saga.is_god_awake()
   }
 }
@@ -29,7 +29,7 @@ test "each evening of a good game opens again as it was, up to the one on which 
 test "a wild game that's reloaded each evening goes on just as one that isn't" {
   set_time_limit(120s)
   var stuck_evenings = 0
-  for number in [1, 2, 6, 7, 500, 9999] {
+  for number in 1..=9 {
     var rng = random.new(number), saga = Saga(Terrain(number).world())
     var again = Saga(Terrain(number).world())
     for _ in 0..3 {
@@ -126,7 +126,7 @@ test "a kept game that breaks any rule isn't opened" {
 }
 
 test "a kept game that goes on after he has woken isn't opened" {
-  var snapshot = Snapshot(3, played(3, Player { drains: Terrain(3).hollows }, 3))
+  var snapshot = Snapshot(9, played(9, champion(9), 3))
   last = snapshot.portraits.size - 1
   snapshot.portraits[last - 1] = snapshot.portraits[last]
   expect reloaded(snapshot) is none

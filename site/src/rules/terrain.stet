@@ -1,53 +1,71 @@
-// Makes a glacier from a number. Distances here are in pixels.
+// Makes a glacier from its design. Distances here are in pixels.
 import random
 import extra/perlin { Noise }
+import ./designs { GlacierNumber, Site, design }
 import ./glacier { Cell, Chill, Glacier, rime_units }
 import ./god
 import ./grid { CellId, Point, Vector, vector }
 import ./world { World }
 
-pub const last_glacier = 9999
-pub type GlacierNumber = Int where 1 <= it <= last_glacier
-
-pub fn glacier_after(number: GlacierNumber) -> GlacierNumber { number % last_glacier + 1 }
-
 pub const mouth = Point { x: 2620, y: 2160 }
 
+// A vein is a little wider than the tongue.
+const vein_radius = 15.0
+
 pub data Circle { middle: Vector, radius: F64 }
+
+type Veins = winding(Noise) | drawn(List<List<Vector>>)
 
 pub type Terrain {
   pub readonly cold_pockets: List<Circle>,
   // Caves below the god, into which meltwater can be drained.
   pub readonly hollows: List<Circle>,
-  veins: Noise,
+  pub readonly boulders: List<Circle> = [],
+  veins: Veins,
   roughness: Noise,
 }
 
-// Each glacier moves these about a little. They leave a warm way to his hair, to learn on.
+pub fn Terrain.new(number: GlacierNumber) -> Terrain {
+  if number == 1 { return first_terrain() }
+  plan = design(number)
+  Terrain {
+    cold_pockets: circles(plan.cold_pockets),
+    hollows: circles(plan.hollows),
+    boulders: circles(plan.boulders),
+    veins: :drawn(plan.veins.map(corners => corners.map(((x, y)) => vector(F64(x), F64(y))))),
+    roughness: Noise { grid_spacing: 130.0, seed: u64(number), octaves: 2 },
+  }
+}
+
+fn circles(sites: [Site]) -> List<Circle> {
+  sites.map(((x, y, radius)) => Circle { middle: vector(F64(x), F64(y)), radius: F64(radius) })
+}
+
+// The first glacier moves these about a little. They leave a warm way to his hair, to learn on.
 const pocket_sites = [
   (470.0, 340.0), (690.0, 390.0), (345.0, 535.0), (560.0, 520.0), (790.0, 570.0),
 ]
 
 const hollow_sites = [(240.0, 565.0), (440.0, 625.0), (640.0, 672.0)]
 
-pub fn Terrain.new(number: GlacierNumber) -> Terrain {
-  var rng = random.new(number)
+fn first_terrain() -> Terrain {
+  var rng = random.new(1)
   Terrain {
     cold_pockets: scatter(pocket_sites, 38.0, edit rng),
     hollows: scatter(hollow_sites, 8.0, edit rng),
-    veins: Noise { grid_spacing: 400.0, seed: rng.next(), octaves: 2, gain: 0.2 },
+    veins: :winding(Noise { grid_spacing: 400.0, seed: rng.next(), octaves: 2, gain: 0.2 }),
     roughness: Noise { grid_spacing: 130.0, seed: rng.next(), octaves: 2 },
   }
 }
 
 fn scatter(sites: [(F64, F64)], spread: F64, edit rng: random.Rng) -> List<Circle> {
-  var circles = List<Circle>()
+  var scattered = List<Circle>()
   for (x, y) in sites {
     offset = vector(rng.float() - 0.5, rng.float() - 0.5) * 2.0 * spread
-    circles.push(Circle { middle: vector(x, y) + offset, radius: 62.0 + 22.0 * rng.float() })
+    scattered.push(Circle { middle: vector(x, y) + offset, radius: 62.0 + 22.0 * rng.float() })
   }
 
-  circles
+  scattered
 }
 
 pub fn Terrain.world(self) -> World {
@@ -58,6 +76,7 @@ pub fn Terrain.world(self) -> World {
 
 fn Terrain.cell_at(self, id: CellId) -> Cell {
   at = grid.center(id).pixels()
+  if @is_boulder(at) { return Cell { ground: :rock } }
   bump = @roughness.sample(at.x, at.y)
   if at.y < 256.0 + 9.0 * bump { return Cell {} }
   if is_rock(at, bump) { return Cell { ground: :rock } }
@@ -70,12 +89,32 @@ fn Terrain.cell_at(self, id: CellId) -> Cell {
   Cell { ice: rime_units, chill, ground: if @is_salty(at) { :salt } else { :plain } }
 }
 
-// Veins follow the lines where the noise is zero. Allowing for its slope keeps them an even width,
-// which is a little more than the tongue's.
 fn Terrain.is_salty(self, at: Vector) -> Bool {
-  here = @veins.sample(at.x, at.y)
-  slope = vector(@veins.sample(at.x + 1.0, at.y) - here, @veins.sample(at.x, at.y + 1.0) - here)
-  here.abs() < 15.0 * slope.length()
+  match @veins {
+    :winding(noise) => is_near_zero(at, noise)
+    :drawn(veins) => veins.any(corners => is_near_line(at, corners))
+  }
+}
+
+// Allowing for the noise's slope keeps a vein an even width.
+fn is_near_zero(at: Vector, noise: Noise) -> Bool {
+  here = noise.sample(at.x, at.y)
+  slope = vector(noise.sample(at.x + 1.0, at.y) - here, noise.sample(at.x, at.y + 1.0) - here)
+  here.abs() < vein_radius * slope.length()
+}
+
+fn is_near_line(at: Vector, corners: [Vector]) -> Bool {
+  for i in 1..corners.size {
+    (offset, way) = (at - corners[i - 1], corners[i] - corners[i - 1])
+    along = (offset.dot(way) / way.dot(way)).clamp(0.0, 1.0)
+    if (offset - way * along).length() < vein_radius { return true }
+  }
+
+  false
+}
+
+fn Terrain.is_boulder(self, at: Vector) -> Bool {
+  @boulders.any(boulder => (at - boulder.middle).length() < boulder.radius)
 }
 
 // The ice lies in a bowl of rock, with steep sides and a flat floor.
