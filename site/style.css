@@ -65,6 +65,19 @@ header .tally { margin-top: 0.3rem; }
   pointer-events: none;
 }
 
+.welcome {
+  grid-area: stage;
+  place-self: end center;
+  margin: 0 0 2rem;
+  padding: 0.15em 1em;
+  border-radius: 1em;
+  background: #0a0c22d9;
+  font: clamp(0.9rem, 3vmin, 1.4rem) / 1.3 var(--font-heading);
+  text-align: center;
+  pointer-events: none;
+}
+.welcome b { margin-right: 0.5em; color: var(--gold); font-weight: 500; }
+
 main > footer {
   grid-area: footer;
   display: flex;
@@ -95,6 +108,7 @@ main > footer {
 .cold { --swatch: #2a5c4e; }
 .hollow { --swatch: #12203f; }
 .refrozen { --swatch: #60d2d0; }
+.boulder { --swatch: #6b5b51; }
 
 /* Its width is fixed, so that changing digits can't rewrap the footer and resize the picture. */
 .water-count { width: 17rem; margin: 0; white-space: nowrap; }
@@ -135,6 +149,7 @@ dialog.evening {
   h1 { font-size: 1.8rem; }
   dialog.evening { flex-direction: column; --portrait-width: min(26vw, 22vh); }
   .advice { grid-area: advice; align-self: center; font-size: 1.1rem; }
+  .welcome { margin: 0; }
   main > footer, .legend { justify-content: center; text-align: center; }
 }
 
@@ -145,6 +160,7 @@ dialog.evening {
   h1 { font-size: 1rem; line-height: 1.1; }
   .gauges { grid-template-columns: 1fr; gap: 0.2rem; }
   .advice { grid-area: advice; padding-block: 0; }
+  .welcome { margin: 0; }
   .gauge dt, main > footer { font-size: 0.7rem; }
   .gauge dd { font-size: 0.9rem; }
   header .tally { display: block; font-size: 0.8rem; line-height: 1.2; }

@@ -71,7 +71,12 @@ view Page() {
       <Tally/>
     </header>
     <Stage/>
-    <p class="advice" role="status">{words.advice(game.saga)}</p>
+    if game.saga.phase == :dawn and game.saga.day == 1 {
+      <p class="welcome">
+        <b>{words.title(game.glacier_number)}</b>" Par {words.par(game.glacier_number)}"
+      </p>
+    }
+    <p class="advice" role="status">{words.advice(game.glacier_number, game.saga)}</p>
     <footer>
       <Legend/>
       <WaterCount/>

@@ -118,3 +118,20 @@ test "each shortcut runs once for a press, however long its key is held" {
     tab.key_up(command.keys)
   }
 }
+
+test "a first dawn gives the glacier's name, its par and what's new, until the first lick" {
+  set_time_limit(120s)
+  tab = open_game()
+  expect tab.texts(css(".welcome")) == ["Glacier 1: First Rime Par 60 s"]
+  tab.store(:local, "preferences", `{"glacier":3}`)
+  tab.reload()
+  expect tab.texts(css(".welcome, .advice, .boulder")) == [
+    "Glacier 3: The Troll's Marbles Par 70 s",
+    "Boulders never melt, so lick your way around them.",
+    "Boulders never melt",
+  ]
+
+  hold_at(tab, 290.0, 470.0)
+  wait(1s)
+  expect tab.count(css(".welcome")) == 0
+}

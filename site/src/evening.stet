@@ -21,7 +21,7 @@ pub view Evening(latest: Portrait) {
       }
     </div>
     <div class="account">
-      <small>"Glacier {game.glacier_number}"</small>
+      <small>{words.title(game.glacier_number)}</small>
       <h2>{words.headline(latest)}</h2>
       <p>{words.verdict(latest)}</p>
       <Tally/>

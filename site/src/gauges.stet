@@ -1,5 +1,6 @@
 // The figures and the key that surround the picture.
 import ./game
+import ./rules/designs { design }
 import ./rules/flesh { blood_heat, blue_point, degree }
 import ./rules/saga { day_ticks, waking_percent }
 import ./rules/world { ticks_per_second }
@@ -38,6 +39,7 @@ pub view Tally() {
   <dl class="tally">
     <div><dt>"Time"</dt><dd>{words.time(game.saga.tenths())}</dd></div>
     <div><dt>"Freezes"</dt><dd>{words.freezes(game.saga.freezes)}</dd></div>
+    <div><dt>"Par"</dt><dd>{words.par(game.glacier_number)}</dd></div>
   </dl>
 }
 
@@ -54,6 +56,9 @@ pub view Legend() {
     <li class="cold"><b>"Cold pockets"</b>" drain warmth"</li>
     <li class="hollow"><b>"Hollows"</b>" take meltwater"</li>
     <li class="refrozen"><b>"Refrozen ice"</b>" is slow"</li>
+    if not design(game.glacier_number).boulders.is_empty() {
+      <li class="boulder"><b>"Boulders"</b>" never melt"</li>
+    }
   </ul>
 }
 

@@ -20,6 +20,10 @@ fn remember(furthest: GlacierNumber, game: Str?) {
 
 fn portraits(tab: BrowserTab) -> List<Text> { tab.texts(css("figure:not(.unpainted)")) }
 
+fn is_evening_of(tab: BrowserTab, number: GlacierNumber) -> Bool {
+  tab.has_text(css("dialog.evening"), "Glacier {number}:")
+}
+
 fn is_untouched(tab: BrowserTab, number: GlacierNumber) -> Bool {
   total = Terrain(number).world().glacier.units().with_commas()
   tab.count(css("dialog")) == 0
@@ -190,7 +194,7 @@ test "a glacier that was reached while the browser had no room is kept once it h
   tab.set_storage_full(false)
   let_day_pass(tab)
   tab.reload()
-  expect tab.is_visible("Glacier 9") and portraits(tab) == ["Day 1: 0%"]
+  expect is_evening_of(tab, 9) and portraits(tab) == ["Day 1: 0%"]
 }
 
 test "a tab on an earlier glacier neither replaces nor drops the kept game" {
@@ -198,7 +202,7 @@ test "a tab on an earlier glacier neither replaces nor drops the kept game" {
   old_tab = open_slow_game()
   remember(7, json.encode(evening(7, 1)))
   let_day_pass(old_tab)
-  expect old_tab.is_visible("Glacier 1")
+  expect is_evening_of(old_tab, 1)
   old_tab.click("Begin day 2")
   old_tab.press("p")
   old_tab.click("Start over")
@@ -206,7 +210,7 @@ test "a tab on an earlier glacier neither replaces nor drops the kept game" {
   expect is_untouched(old_tab, 1)
 
   new_tab = open_slow_game()
-  expect new_tab.is_visible("Glacier 7") and new_tab.is_visible("Begin day 2")
+  expect is_evening_of(new_tab, 7) and new_tab.is_visible("Begin day 2")
 }
 
 test "nor does it drop that by moving on to the kept game's glacier" {
@@ -218,7 +222,7 @@ test "nor does it drop that by moving on to the kept game's glacier" {
   expect is_untouched(old_tab, 7)
 
   new_tab = open_slow_game()
-  expect new_tab.is_visible("Glacier 7") and new_tab.is_visible("Begin day 2")
+  expect is_evening_of(new_tab, 7) and new_tab.is_visible("Begin day 2")
 }
 
 test "dropping a game leaves it open in another tab" {

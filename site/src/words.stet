@@ -1,4 +1,5 @@
 // What the page says about the state of the game.
+import ./rules/designs { GlacierNumber, design }
 import ./rules/flesh { blue_point }
 import ./rules/heat
 import ./rules/saga { Day, Freezes, Portrait, Saga, last_day, waking_percent }
@@ -10,10 +11,9 @@ pub table day_name(day: Day) -> Str {
   else => "The third day"
 }
 
-pub fn advice(saga: Saga) -> Str {
+pub fn advice(number: GlacierNumber, saga: Saga) -> Str {
   match saga.phase {
-    :dawn if saga.day == 1 =>
-      "Free the sleeping god in three days. Hold to lick, and let go to pull back."
+    :dawn if saga.day == 1 => design(number).news
     :dawn => "Any pools have frozen in the night. The day begins with her first lick."
     :daylight(_) => advice_on_licking(saga.world)
     :dusk(_) | :night => if saga.is_god_awake() { "He wakes!" } else { "The sun has set." }
@@ -66,3 +66,7 @@ pub fn caption(portrait: Portrait) -> Text { "Day {portrait.day}: {portrait.perc
 pub fn time(tenths: Int) -> Text { "{tenths / 10}.{tenths % 10} s" }
 
 pub fn freezes(count: Freezes) -> Text { count.map(it => "{it}") else "unknown" }
+
+pub fn title(number: GlacierNumber) -> Text { "Glacier {number}: {design(number).name}" }
+
+pub fn par(number: GlacierNumber) -> Text { "{design(number).par_seconds} s" }
