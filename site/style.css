@@ -142,6 +142,13 @@ dialog.evening {
 .parts { display: grid; grid-template-columns: repeat(5, 1fr); gap: 0.6rem; padding-bottom: 0.6rem; }
 .parts dd { font-size: 1rem; }
 
+.star svg { display: block; width: 1.3em; height: 1.3em; color: var(--mist); stroke-width: 1.5; }
+.star.lit svg { color: var(--gold); fill: currentColor; }
+.earned { display: grid; gap: 0.2rem; padding: 0; list-style: none; }
+.earned li { display: flex; align-items: center; gap: 0.5em; margin: 0; }
+.earned .star { font-size: 1.3em; }
+.earned .missed { color: var(--mist); }
+
 /* A tall window has room for everything to stand clear of the picture. */
 @media (orientation: portrait) {
   main { grid-template: "header" auto "stage" minmax(0, 1fr) "advice" 3.4rem "footer" auto / minmax(0, 1fr); }

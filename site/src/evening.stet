@@ -7,6 +7,7 @@ import ./keepsake { SaveButton }
 import ./picture/portrait_picture
 import ./rules/god { Part }
 import ./rules/saga { Portrait, last_day }
+import ./stars { EarnedStars }
 import ./words
 
 // Escape does nothing here, since there's no game to go back to until a button is pressed.
@@ -24,6 +25,7 @@ pub view Evening(latest: Portrait) {
       <small>{words.title(game.glacier_number)}</small>
       <h2>{words.headline(latest)}</h2>
       <p>{words.verdict(latest)}</p>
+      if game.earned is some(win) { <EarnedStars win={win}/> }
       <Tally/>
       <dl class="parts">
         for part in [Part.hair, :face, :beard, :body, :legs] {

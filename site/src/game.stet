@@ -6,6 +6,7 @@ import ./picture/ice { Layers }
 import ./preferences
 import ./rules/designs { GlacierNumber }
 import ./rules/pace { Pace }
+import ./rules/record
 import ./rules/saga { Saga }
 import ./rules/snapshot { Snapshot }
 import ./rules/terrain { Terrain }
@@ -20,6 +21,7 @@ pub var layers = Layers(@glacier_number, @first_dawn.world.glacier)
 pub var is_paused = false
 var pace = Pace()
 
+pub live earned = record.earned(@glacier_number, @saga)
 pub live next_glacier = GlacierNumber.of(@glacier_number + 1)
 
 // Moves the game on for one frame.

@@ -1,4 +1,7 @@
-import test_tabs { BrowserTab, TestColor, css, open_tab, wait }
+import json
+import test_tabs { BrowserTab, TestColor, becomes_true, css, open_tab, wait }
+import ./rules/player { last_lick }
+import ./rules/snapshot { Snapshot }
 
 pub fn stage() -> Text { css("#stage") }
 
@@ -63,3 +66,36 @@ pub fn agree_to_start_over(tab: BrowserTab) {
 
 // The time and the freezes, as the header or the dialog shows them.
 pub fn tally(tab: BrowserTab, place: Str) -> List<Text> { tab.texts(css("{place} .tally dd"))[..2] }
+
+// Reloads the page at an evening of glacier 1.
+pub fn show_evening(tab: BrowserTab, evening: Snapshot) {
+  tab.store(:local, "game", json.encode(evening))
+  tab.reload()
+  wait(500ms)
+}
+
+// Goes on from the evening of `nearly_free`, and wakes him after so many ticks of day 2.
+pub fn wake_him(tab: BrowserTab, ticks: Int, pause: Duration = 0s) {
+  (place, lick_ticks) = last_lick(ticks)
+  tab.click("Begin day 2")
+  hold_at(tab, 400.0, 200.0)
+  wait(250ms)
+  tab.pointer_up()
+  tab.press("p")
+  wait(pause)
+  tab.press("escape")
+  wait(250ms * ((ticks - lick_ticks) / 15))
+  hold_at(tab, place.x, place.y)
+  wait(2s)
+  tab.pointer_up()
+  wait(4s)
+}
+
+pub fn stars_shown(tab: BrowserTab) -> Int { tab.count(css("dialog.evening .earned .star.lit")) }
+
+pub fn saved_picture(tab: BrowserTab) -> List<u8> {
+  earlier = tab.downloads().size
+  tab.click("Save the portraits")
+  expect becomes_true(10s, () => tab.downloads().size > earlier)
+  tab.downloads()[earlier].body
+}

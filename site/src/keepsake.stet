@@ -2,13 +2,13 @@
 import browser
 import icons { Icon }
 import ./game
-import ./picture/brush { Pen, offscreen, shading }
+import ./picture/brush { Pen, fill, offscreen, shading, stroke }
 import ./picture/portrait_picture
+import ./rules/record { Record, Star }
 import ./rules/saga { Portrait }
 import ./words
 
 const width = 1240.0
-const height = 1000.0
 const spacing = 390.0
 
 pub view SaveButton() {
@@ -25,6 +25,8 @@ fn save() {
 }
 
 fn paint_card(portraits: [Portrait]) -> HTMLCanvasElement {
+  // A win has another row, for its stars.
+  height = if game.earned is none { 1000.0 } else { 1080.0 }
   pen = offscreen(width, height)
   pen.fill_style = shading(pen, 0.0, height, ["#1b1c48", "#0a0c22"])
   pen.fill_rect(0, 0, width, height)
@@ -39,7 +41,19 @@ fn paint_card(portraits: [Portrait]) -> HTMLCanvasElement {
     pen.restore()
   }
 
+  if game.earned is some(win) { paint_stars(pen, win) }
   pen.canvas
+}
+
+fn paint_stars(pen: Pen, win: Record) {
+  write(pen, "Time {words.time(win.tenths)}", 30, width / 2.0 - 260.0, 1025.0)
+  write(pen, "Freezes {words.freezes(game.saga.freezes)}", 30, width / 2.0 + 260.0, 1025.0)
+  for i, star in Star.all {
+    middle = width / 2.0 + 80.0 * F64(i - 1)
+    shape = "M{middle} 984l9 21l23 2l-17 15l5 22l-20 -12l-20 12l5 -22l-17 -15l23 -2Z"
+    if win.has(star) { fill(pen, "#ffd166", shape) }
+    stroke(pen, "#ffd166", 2.0, shape)
+  }
 }
 
 fn write(pen: Pen, text: Str, size: Int, x: F64, y: F64) {

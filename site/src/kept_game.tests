@@ -1,5 +1,5 @@
 import test_tabs { BrowserTab, becomes_true, css, open_blank_tab, wait }
-import ./helpers { agree_to_start_over, hold_at, let_day_pass, open_slow_game, tally }
+import ./helpers { agree_to_start_over, hold_at, let_day_pass, open_slow_game, saved_picture, tally }
 import ./rules/player { Player, champion, played }
 import ./rules/terrain { Terrain }
 import ./twin { Twin }
@@ -75,13 +75,6 @@ test "a reload goes back to the latest evening, and the game goes on as if there
     twin.saga.sleep()
     expect tab.texts(css(".daylight dd, .warmth dd")) == ["40 s", "38 °C"]
   }
-}
-
-fn saved_picture(tab: BrowserTab) -> List<u8> {
-  earlier = tab.downloads().size
-  tab.click("Save the portraits")
-  expect becomes_true(10s, () => tab.downloads().size > earlier)
-  tab.downloads()[earlier].body
 }
 
 test "the last evening is kept too, and its portraits make the same picture" {

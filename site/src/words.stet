@@ -2,6 +2,7 @@
 import ./rules/designs { GlacierNumber, design }
 import ./rules/flesh { blue_point }
 import ./rules/heat
+import ./rules/record { Record, Star }
 import ./rules/saga { Day, Freezes, Portrait, Saga, last_day, waking_percent }
 import ./rules/world { World }
 
@@ -70,3 +71,18 @@ pub fn freezes(count: Freezes) -> Text { count.map(it => "{it}") else "unknown" 
 pub fn title(number: GlacierNumber) -> Text { "Glacier {number}: {design(number).name}" }
 
 pub fn par(number: GlacierNumber) -> Text { "{design(number).par_seconds} s" }
+
+// What a win's star is for, or why it was missed.
+pub fn reason(star: Star, win: Record, number: GlacierNumber, count: Freezes) -> Text {
+  match star {
+    :waking => "Woke Búri"
+    :warmth if win.never_froze => "Never froze fast"
+    :warmth => match count {
+      none => "Missed: this game began before freezes were counted"
+      some(1) => "Missed: the tongue froze fast once"
+      some(times) => "Missed: the tongue froze fast {times} times"
+    }
+    :speed if win.met_par => "At or under par"
+    :speed => "Missed par by {time(win.tenths - 10 * design(number).par_seconds)}"
+  }
+}

@@ -75,3 +75,34 @@ pub fn played(number: GlacierNumber, take player: Player, days: Int) -> Saga {
 
   saga
 }
+
+// The first evening of glacier 1, with 89% of him showing and no freeze.
+pub fn nearly_free() -> Saga {
+  var saga = Saga(Terrain(1).world()), player = champion(1)
+  while saga.phase != :night {
+    saga.tick(if saga.percent_showing() < 89 { player.decide(saga.world) } else { :pull_back })
+  }
+
+  saga
+}
+
+// A lick at this place then wakes him in so many ticks. A page test can start one only every 15
+// ticks, so there are two: to end on a multiple of 15, and on the tick after.
+pub fn last_lick(ending_tick: Int) -> (Vector, Int) {
+  if ending_tick % 15 == 0 { (vector(620.0, 460.0), 91) } else { (vector(640.0, 470.0), 92) }
+}
+
+// That game's winning evening, if he's woken after so many ticks of daylight in all.
+pub fn woken_after(ticks: Int) -> Saga {
+  (place, lick_ticks) = last_lick(ticks)
+  var saga = nearly_free(), used = 2400
+  while not saga.is_over() {
+    saga.sleep()
+    is_licking = saga.phase == :dawn or used >= ticks - lick_ticks
+    if saga.phase is :daylight(_) { used += 1 }
+    saga.tick(if is_licking { :reach(Point.near(place)) } else { :pull_back })
+  }
+
+  expect used == ticks
+  saga
+}

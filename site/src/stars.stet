@@ -1,0 +1,20 @@
+// How the stars are shown.
+import icons { Icon }
+import ./game
+import ./rules/record { Record, Star }
+import ./words
+
+pub view EarnedStars(win: Record) {
+  <ul class="earned" aria-label="{win.stars()} of 3 stars">
+    for star in Star.all {
+      <li class.missed={not win.has(star)}>
+        <StarIcon is_lit={win.has(star)}/>
+        {words.reason(star, win, game.glacier_number, game.saga.freezes)}
+      </li>
+    }
+  </ul>
+}
+
+view StarIcon(is_lit: Bool) {
+  <span class="star" class.lit={is_lit}><Icon name={icons.star}/></span>
+}
