@@ -32,9 +32,10 @@ claim never uses Glacier.pour except [meltwater.flow]
 // Ice forms only where it's claimed to be as thick as the old.
 claim never uses Glacier.freeze except [world.refreeze]
 
-// Nothing goes around the check that a tab is on the furthest glacier.
+// Nothing else changes what the browser keeps.
 claim never uses Storage.set except [
-  kept_game.store,
+  kept_game.keep,
+  kept_game.drop,
   preferences.finish_glacier,
   preferences.toggle_sound,
   preferences.retry_failed_save,
@@ -89,7 +90,7 @@ view Page() {
     </footer>
     if game.is_paused { <Pause/> }
     if game.saga.phase == :night and game.saga.portraits.last() is some(latest) {
-      <Evening latest={latest}/>
+      <Evening key={game.glacier_number} latest={latest}/>
     }
     <dialog.ConfirmDialog/>
   </main>

@@ -8,7 +8,6 @@ import ./rules/designs { GlacierNumber }
 import ./rules/pace { Pace }
 import ./rules/record
 import ./rules/saga { Saga }
-import ./rules/snapshot { Snapshot }
 import ./rules/terrain { Terrain }
 import ./rules/world { ticks_per_second }
 
@@ -35,8 +34,10 @@ pub fn advance(seconds: F64) {
 
 task keep_each_evening {
   run while @saga.phase == :night
+  restart on @glacier_number
 
-  kept_game.keep(Snapshot(@glacier_number, @saga))
+  preferences.retry_failed_save()
+  kept_game.keep(@glacier_number, @saga)
 }
 
 // A key that was held at sunset may have been let go in the dialog, where the game doesn't hear it.
@@ -63,24 +64,27 @@ pub fn ask_to_start_over() {
 
 fn start_over() {
   kept_game.drop(@glacier_number)
-  start_game()
+  play(@first_dawn)
 }
 
-// A tab that catches up with another leaves alone the game that's kept on their glacier.
 pub fn start_next_glacier() {
   next = @next_glacier else return
   kept_game.drop(@glacier_number)
   preferences.finish_glacier(@glacier_number)
-  @glacier_number = next
-  start_game()
+  enter(next)
 }
 
-fn start_game() {
+fn enter(number: GlacierNumber) {
+  @glacier_number = number
+  @first_dawn = Saga(Terrain(number).world())
+  @layers = Layers(number, @first_dawn.world.glacier)
+  play(kept_game.open(number, @first_dawn.world.glacier) else @first_dawn)
+}
+
+fn play(take chosen: Saga) {
   controls.let_go()
   resume()
-  @first_dawn = Saga(Terrain(@glacier_number).world())
-  @saga = @first_dawn
-  @layers = Layers(@glacier_number, @first_dawn.world.glacier)
+  @saga = chosen
 }
 
 pub fn pause() {

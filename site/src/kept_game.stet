@@ -1,32 +1,40 @@
-// The one game that the browser keeps. It's read only as the page opens, and not through a slot,
-// so no tab hears of another's.
+// The game that the browser keeps for each glacier. It's read only when it's asked for, and not
+// through a slot, so no tab disturbs another's.
 import json
-import ./preferences
 import ./rules/designs { GlacierNumber }
 import ./rules/glacier { Glacier }
 import ./rules/saga { Saga }
 import ./rules/snapshot { Snapshot }
 
-const storage_key = "game"
+// The latest evening that this tab has kept or opened.
+var own: Snapshot? = none
+
+// The page used to keep its one game under "game", and only one on the first glacier can go on.
+pub fn storage_key(number: GlacierNumber) -> Text {
+  if number == 1 { "game" } else { "game/{number}" }
+}
+
+fn stored(number: GlacierNumber) -> Snapshot? {
+  kept = try json.try_decode<Snapshot>(try Storage.get(:local, storage_key(number)))
+  if kept.glacier_number == number { kept } else { none }
+}
 
 pub fn open(number: GlacierNumber, untouched: Glacier) -> Saga? {
-  kept = try json.try_decode<Snapshot>(try Storage.get(:local, storage_key))
-  if kept.glacier_number == number { kept.open(untouched) } else { none }
+  (try stored(number)).open(untouched)
 }
 
-pub fn keep(snapshot: Snapshot) {
-  preferences.retry_failed_save()
-  store(snapshot.glacier_number, json.encode(snapshot))
-}
-
-pub fn drop(number: GlacierNumber) { store(number, none) }
-
-fn store(number: GlacierNumber, text: Str?) {
-  // A tab on an earlier glacier never replaces or drops the kept game.
-  claim before Storage.set(_, key, _) {
-    key != storage_key or last preferences.is_furthest(number) returned true
+// An evening that has just been opened is there already. If the browser refuses another, play goes
+// on.
+pub fn keep(number: GlacierNumber, saga: Saga) {
+  evening = Snapshot(number, saga)
+  if stored(number) == evening or Storage.set(:local, storage_key(number), json.encode(evening)) {
+    @own = evening
   }
-
-  // If the browser refuses, play goes on.
-  if preferences.is_furthest(number) { _ = Storage.set(:local, storage_key, text) }
 }
+
+pub fn drop(number: GlacierNumber) {
+  if is_own(number) { _ = Storage.set(:local, storage_key(number), none) }
+  @own = none
+}
+
+fn is_own(number: GlacierNumber) -> Bool { @own is not none and stored(number) == @own }

@@ -1,5 +1,7 @@
 import test_tabs { BrowserTab, becomes_true, css, open_blank_tab, wait }
-import ./helpers { agree_to_start_over, hold_at, let_day_pass, open_slow_game, saved_picture, tally }
+import ./helpers {
+  agree_to_start_over, hold_at, let_day_pass, open_slow_game, saved_picture, tally,
+}
 import ./rules/player { Player, champion, played }
 import ./rules/terrain { Terrain }
 import ./twin { Twin }
@@ -14,7 +16,7 @@ fn evening(number: GlacierNumber, day: Int) -> Snapshot {
 fn remember(furthest: GlacierNumber, game: Str?) {
   tab = open_blank_tab()
   tab.store(:local, "preferences", json.fill(`{"glacier":?,"has_sound":false}`, furthest))
-  tab.store(:local, "game", game)
+  tab.store(:local, storage_key(furthest), game)
   tab.close()
 }
 
@@ -118,7 +120,7 @@ test "a kept game that's damaged, missing or another glacier's leaves a fresh on
     json.encode(evening(2, 1)),
   ]
   for game in unfit {
-    tab.store(:local, "game", game)
+    tab.store(:local, "game/3", game)
     tab.reload()
     expect is_untouched(tab, 3) and tab.attribute("Sound", "aria-pressed") == "false"
   }
@@ -190,7 +192,7 @@ test "a glacier that was reached while the browser had no room is kept once it h
   expect is_evening_of(tab, 9) and portraits(tab) == ["Day 1: 0%"]
 }
 
-test "a tab on an earlier glacier neither replaces nor drops the kept game" {
+test "a tab neither replaces nor drops another glacier's game" {
   set_time_limit(10m)
   old_tab = open_slow_game()
   remember(7, json.encode(evening(7, 1)))
@@ -206,13 +208,14 @@ test "a tab on an earlier glacier neither replaces nor drops the kept game" {
   expect is_evening_of(new_tab, 7) and new_tab.is_visible("Begin day 2")
 }
 
-test "nor does it drop that by moving on to the kept game's glacier" {
+test "the next glacier opens at its kept evening, and only the game that's left is dropped" {
   set_time_limit(10m)
   remember(6, json.encode(evening(6, 3)))
   old_tab = open_slow_game()
   remember(7, json.encode(evening(7, 1)))
   old_tab.click("Next glacier")
-  expect is_untouched(old_tab, 7)
+  expect is_evening_of(old_tab, 7) and old_tab.is_focused("Begin day 2")
+  expect old_tab.stored(:local, "game/6") is none
 
   new_tab = open_slow_game()
   expect is_evening_of(new_tab, 7) and new_tab.is_visible("Begin day 2")
@@ -251,4 +254,14 @@ test "an evening keeps its time and its freezes, which don't count after sunset"
   expect tally(tab, "header") == ["48.0 s", "2"]
   tab.reload()
   expect portraits(tab).size == 1 and tally(tab, "dialog") == ["40.0 s", "1"]
+}
+
+test "a tab doesn't drop an evening that has replaced the one that it opened" {
+  set_time_limit(10m)
+  remember(1, json.encode(evening(1, 3)))
+  tab = open_slow_game()
+  later = json.encode(evening(1, 1))
+  remember(1, later)
+  tab.click("Try this one again")
+  expect is_untouched(tab, 1) and tab.stored(:local, "game") == later
 }

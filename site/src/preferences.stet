@@ -23,13 +23,6 @@ live saved = storage.slot(storage_key, Preferences {})
 pub live glacier: GlacierNumber = min(@saved.value.glacier, last_glacier)
 pub live has_sound = @saved.value.has_sound
 
-// Whether this is the glacier that a new tab would open.
-pub fn is_furthest(number: GlacierNumber) -> Bool {
-  // The slot doesn't hear of other tabs while its own save has failed, so this goes around it.
-  text = Storage.get(:local, storage_key) else ""
-  number == min((json.try_decode<Preferences>(text) else Preferences {}).glacier, last_glacier)
-}
-
 // An empty change is enough to save whatever there was no room for earlier.
 pub fn retry_failed_save() {
   if @saved.has_failed {
