@@ -9,6 +9,7 @@ import ./gauges { Gauges, Legend, Tally, WaterCount }
 import ./kept_game
 import ./pause { Pause }
 import ./preferences
+import ./progress
 import ./rules/glacier { Glacier }
 import ./rules/meltwater
 import ./rules/saga { Saga }
@@ -36,9 +37,8 @@ claim never uses Glacier.freeze except [world.refreeze]
 claim never uses Storage.set except [
   kept_game.keep,
   kept_game.drop,
-  preferences.finish_glacier,
   preferences.toggle_sound,
-  preferences.retry_failed_save,
+  progress.store,
 ]
 
 // A game that's under way is lost only if the player agrees.

@@ -5,6 +5,7 @@ import ./game
 import ./gauges { Gauge, Tally }
 import ./keepsake { SaveButton }
 import ./picture/portrait_picture
+import ./progress
 import ./rules/god { Part }
 import ./rules/saga { Portrait, last_day }
 import ./stars { EarnedStars }
@@ -34,22 +35,35 @@ pub view Evening(latest: Portrait) {
         }
       </dl>
       <div class="row">
-        if not game.saga.is_over() {
+        if game.saga.is_over() {
+          <LastChoices/>
+        } else {
           <button class="primary" autofocus on.click={game.begin_next_day()}>
             "Begin day {latest.day + 1}"
           </button>
-        } else {
-          if game.next_glacier is not none {
-            <button class="primary" autofocus on.click={game.start_next_glacier()}>
-              "Next glacier"
-            </button>
-          }
-          <button on.click={await game.ask_to_start_over()}>"Try this one again"</button>
-          <SaveButton/>
         }
       </div>
     </div>
   </dialog.AlertDialog>
+}
+
+view LastChoices() {
+  live is_moving_on = game.earned is not none and game.next_glacier is not none
+
+  if @is_moving_on {
+    <button class="primary" autofocus on.click={game.start_next_glacier()}>"Next glacier"</button>
+  }
+  <button
+    class.primary={not @is_moving_on}
+    autofocus={not @is_moving_on}
+    on.click={await game.ask_to_start_over()}
+  >
+    "Try this one again"
+  </button>
+  if not @is_moving_on and game.next_glacier is some(next) and progress.journey.is_open(next) {
+    <button on.click={game.start_next_glacier()}>"Next glacier"</button>
+  }
+  <SaveButton/>
 }
 
 view Painting(portrait: Portrait) {

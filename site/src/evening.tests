@@ -61,7 +61,6 @@ fn painted(tab: BrowserTab, day: Int, x: F64, y: F64) -> test_tabs.TestColor {
 test "three lazy days leave him asleep, and each portrait keeps its own day's ice" {
   set_time_limit(10m)
   tab = open_slow_game()
-  first_count = tab.texts(css(".water-count"))
   tab.key_down("right")
   wait(43s)
   tab.key_up("right")
@@ -84,7 +83,7 @@ test "three lazy days leave him asleep, and each portrait keeps its own day's ic
   tab.key_down("right")
   wait(43s)
   tab.key_up("right")
-  expect tab.texts(css("h2")) == ["Búri sleeps on"]
+  expect tab.texts(css("h2")) == ["Búri sleeps on"] and tab.is_focused("Try this one again")
   tab.resize(390, 800)
   wait(1s)
   expect not tab.overflows_horizontally(css("html, dialog"))
@@ -93,25 +92,9 @@ test "three lazy days leave him asleep, and each portrait keeps its own day's ic
   expect becomes_true(10s, () => tab.downloads().map(file => file.name) == ["buri-glacier-1.png"])
   expect tab.downloads()[0].body[1..4] == "PNG".bytes
 
-  tab.click("Next glacier")
-  wait(2s)
-  expect tab.texts(css(".daylight")) == ["The first day 40 s"]
-  second_count = tab.texts(css(".water-count"))
-  expect second_count != first_count
-  tab.reload()
-  expect tab.texts(css(".water-count")) == second_count
-}
-
-test "a game that's finished in an old tab doesn't undo the progress made in another" {
-  set_time_limit(10m)
-  tab = open_slow_game()
-  tab.store(:local, "preferences", `{"glacier":7,"has_sound":true}`)
-  for button in ["Begin day 2", "Begin day 3", "Next glacier"] {
-    let_day_pass(tab)
-    tab.click(button)
-  }
-
-  expect tab.stored(:local, "preferences") == `{"glacier":7,"has_sound":true}`
+  // A loss earns nothing, and opens nothing.
+  expect tab.count(css(".star")) == 0 and tab.stored(:local, "journey/record/1") is none
+  expect not tab.is_visible("Next glacier")
 }
 
 // The windows in which part of the open dialog is above or left of its edge, beyond any scrolling.

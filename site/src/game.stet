@@ -3,7 +3,7 @@ import widgets/dialog
 import ./controls
 import ./kept_game
 import ./picture/ice { Layers }
-import ./preferences
+import ./progress
 import ./rules/designs { GlacierNumber }
 import ./rules/pace { Pace }
 import ./rules/record
@@ -11,7 +11,7 @@ import ./rules/saga { Saga }
 import ./rules/terrain { Terrain }
 import ./rules/world { ticks_per_second }
 
-pub var glacier_number: GlacierNumber = preferences.glacier
+pub var glacier_number: GlacierNumber = progress.last_entered()
 
 // A kept game is checked against the untouched glacier, and the layers are painted from that too.
 var first_dawn = Saga(Terrain(@glacier_number).world())
@@ -36,7 +36,7 @@ task keep_each_evening {
   run while @saga.phase == :night
   restart on @glacier_number
 
-  preferences.retry_failed_save()
+  if @earned is some(win) { progress.note_win(@glacier_number, win) } else { progress.save() }
   kept_game.keep(@glacier_number, @saga)
 }
 
@@ -64,17 +64,21 @@ pub fn ask_to_start_over() {
 
 fn start_over() {
   kept_game.drop(@glacier_number)
+
+  // That may have made room for a record which there was none for.
+  progress.save()
   play(@first_dawn)
 }
 
 pub fn start_next_glacier() {
   next = @next_glacier else return
+  if not progress.journey.is_open(next) { return }
   kept_game.drop(@glacier_number)
-  preferences.finish_glacier(@glacier_number)
   enter(next)
 }
 
 fn enter(number: GlacierNumber) {
+  progress.note_entry(number)
   @glacier_number = number
   @first_dawn = Saga(Terrain(number).world())
   @layers = Layers(number, @first_dawn.world.glacier)

@@ -12,6 +12,8 @@ fn evening(number: GlacierNumber, day: Int) -> Snapshot {
   Snapshot(number, played(number, Player {}, day))
 }
 
+fn win(number: GlacierNumber) -> Snapshot { Snapshot(number, played(number, champion(number), 3)) }
+
 // Fills the browser's storage as an earlier visit would have, with the sound off.
 fn remember(furthest: GlacierNumber, game: Str?) {
   tab = open_blank_tab()
@@ -93,9 +95,26 @@ test "the last evening is kept too, and its portraits make the same picture" {
   expect tab.screen() == shown and portraits(tab).size == 3
   expect saved_picture(tab) == picture
 
+  tab.click("Try this one again")
+  tab.reload()
+  expect is_untouched(tab, 1) and tab.stored(:local, "game") is none
+}
+
+test "the page opens on the glacier last entered, which a win doesn't change" {
+  set_time_limit(10m)
+  remember(1, json.encode(win(1)))
+  tab = open_slow_game()
+  tab.reload()
+  expect is_evening_of(tab, 1) and tab.is_focused("Next glacier")
   tab.click("Next glacier")
+  expect is_untouched(tab, 2)
   tab.reload()
   expect is_untouched(tab, 2) and tab.stored(:local, "game") is none
+
+  // A locked one can't have been entered.
+  tab.store(:local, "entered", "3")
+  tab.reload()
+  expect is_untouched(tab, 1)
 }
 
 test "a kept game that's damaged, missing or another glacier's leaves a fresh one, still silent" {
@@ -171,7 +190,7 @@ test "starting over on day 2 drops the kept game only if the player agrees" {
 
 test "trying a glacier again drops its game, even if the browser has no room" {
   set_time_limit(10m)
-  remember(3, json.encode(Snapshot(3, played(3, champion(3), 3))))
+  remember(3, json.encode(win(3)))
   tab = open_slow_game()
   expect tab.texts(css("h2")) == ["Búri is free!"]
   tab.set_storage_full(true)
@@ -182,7 +201,7 @@ test "trying a glacier again drops its game, even if the browser has no room" {
 
 test "a glacier that was reached while the browser had no room is kept once it has" {
   set_time_limit(10m)
-  remember(8, json.encode(evening(8, 3)))
+  remember(8, json.encode(win(8)))
   tab = open_slow_game()
   tab.set_storage_full(true)
   tab.click("Next glacier")
@@ -210,7 +229,7 @@ test "a tab neither replaces nor drops another glacier's game" {
 
 test "the next glacier opens at its kept evening, and only the game that's left is dropped" {
   set_time_limit(10m)
-  remember(6, json.encode(evening(6, 3)))
+  remember(6, json.encode(win(6)))
   old_tab = open_slow_game()
   remember(7, json.encode(evening(7, 1)))
   old_tab.click("Next glacier")

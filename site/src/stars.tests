@@ -13,6 +13,8 @@ test "waking him after 1,200 ticks of day 2 earns three stars, even with a minut
   wake_him(tab, 1200, pause: 1m)
   expect tally(tab, "dialog") == ["60.0 s", "0"] and stars_shown(tab) == 3
   expect tab.texts(css(".earned li")) == ["Woke Búri", "Never froze fast", "At or under par"]
+  tab.click("Next glacier")
+  expect tab.has_text(css(".welcome"), "Glacier 2:")
 }
 
 test "one tick later it's two, and the evening says that par was missed" {

@@ -1,4 +1,5 @@
 // The stars and the time that a win earns, and a glacier's record of them.
+import json { Json }
 import ./designs { GlacierNumber, design }
 import ./saga { Saga, day_ticks, last_day }
 import ./world { ticks_per_second }
@@ -10,6 +11,7 @@ type WinningTime = Int where 1 <= it <= 10 * last_day * day_ticks / ticks_per_se
 
 // What one win earned, or the best of several.
 pub data Record { tenths: WinningTime, never_froze: Bool, met_par: Bool }
+pub Record is Json { is_saved = true }
 
 pub fn Record.has(self, star: Star) -> Bool {
   match star {
@@ -28,5 +30,14 @@ pub fn earned(number: GlacierNumber, saga: Saga) -> Record? {
     tenths: saga.tenths(),
     never_froze: saga.freezes == 0,
     met_par: saga.tenths() <= 10 * design(number).par_seconds,
+  }
+}
+
+pub fn best_of(record: Record, earlier: Record?) -> Record {
+  other = earlier else return record
+  Record {
+    tenths: min(record.tenths, other.tenths),
+    never_froze: record.never_froze or other.never_froze,
+    met_par: record.met_par or other.met_par,
   }
 }

@@ -1,0 +1,25 @@
+// Which glaciers are open, and the record of each.
+import ./designs { GlacierNumber, last_glacier }
+import ./record { Record, best_of }
+
+pub const most_stars = 3 * last_glacier
+
+pub type Journey { furthest: GlacierNumber, records: List<Record?> }
+  claim @records.size == last_glacier
+
+pub fn Journey.new() -> Journey {
+  Journey { furthest: 1, records: List.filled(last_glacier, none) }
+}
+
+pub fn Journey.is_open(self, number: GlacierNumber) -> Bool { number <= @furthest }
+
+pub fn Journey.record(self, number: GlacierNumber) -> Record? { @records[number - 1] }
+
+pub fn Journey.stars(self) -> Int { @records.sum(record => record?.stars() else 0) }
+
+pub fn Journey.open_up_to(edit self, number: GlacierNumber) { @furthest = max(@furthest, number) }
+
+pub fn Journey.add_win(edit self, number: GlacierNumber, win: Record) {
+  @records[number - 1] = best_of(win, @records[number - 1])
+  @open_up_to(min(number + 1, last_glacier))
+}
