@@ -149,6 +149,41 @@ dialog.evening {
 .earned .star { font-size: 1.3em; }
 .earned .missed { color: var(--mist); }
 
+dialog.map { width: 58rem; max-width: 96vw; max-height: 96dvh; padding: clamp(0.6rem, 2.5vmin, 1.25rem); }
+.map > .row { align-items: baseline; gap: 0 1rem; }
+.map h2 { margin: 0; font-size: clamp(1.2rem, 4vmin, 1.8rem); }
+.map p { margin: 0; color: var(--gold); }
+.map ol { display: grid; grid-template-columns: repeat(auto-fit, minmax(16rem, 1fr)); gap: 0.5rem; margin: 0.6rem 0 0; padding: 0; list-style: none; }
+.map li { display: grid; margin: 0; }
+.place {
+  display: grid;
+  grid-template: "picture picture" "name stars" "times state" / minmax(0, 1fr) auto;
+  align-items: center;
+  gap: 0 0.5rem;
+  padding: 0.3rem 0.6rem;
+  border: 1px solid #b4bde033;
+  border-radius: 0.6rem;
+  background: var(--night);
+  text-align: start;
+}
+.place:enabled:hover { background: #232848; }
+.place[aria-current="true"] { border-color: var(--gold); }
+.place:disabled { color: var(--mist); opacity: 1; }
+.place:disabled canvas { opacity: 0.45; }
+.place canvas { grid-area: picture; width: 100%; height: auto; }
+.place b { grid-area: name; font: 1.05rem / 1.3 var(--font-heading); }
+.place .stars { grid-area: stars; display: flex; justify-self: end; font-size: 0.8rem; }
+.place .times { grid-area: times; color: var(--mist); font-size: 0.8rem; }
+.place .state { grid-area: state; display: flex; align-items: center; justify-self: end; gap: 0.3em; font-size: 0.8rem; }
+.place:enabled .state { color: #60d2d0; }
+.place .state svg { width: 1em; height: 1em; }
+
+/* On a phone the map is a list, with each picture beside its words. */
+@media (max-width: 600px), (max-height: 560px) {
+  .place { grid-template: "picture name name" "picture times times" "picture stars state" / 6rem auto minmax(0, 1fr); }
+  .place .stars { justify-self: start; }
+}
+
 /* A tall window has room for everything to stand clear of the picture. */
 @media (orientation: portrait) {
   main { grid-template: "header" auto "stage" minmax(0, 1fr) "advice" 3.4rem "footer" auto / minmax(0, 1fr); }

@@ -6,6 +6,7 @@ import ./controls
 import ./evening { Evening }
 import ./game
 import ./gauges { Gauges, Legend, Tally, WaterCount }
+import ./glacier_map { GlacierMap }
 import ./kept_game
 import ./pause { Pause }
 import ./preferences
@@ -92,6 +93,7 @@ view Page() {
     if game.saga.phase == :night and game.saga.portraits.last() is some(latest) {
       <Evening key={game.glacier_number} latest={latest}/>
     }
+    if glacier_map.is_showing { <GlacierMap/> }
     <dialog.ConfirmDialog/>
   </main>
 }

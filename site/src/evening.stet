@@ -3,6 +3,7 @@ import browser
 import widgets/dialog
 import ./game
 import ./gauges { Gauge, Tally }
+import ./glacier_map { MapButton }
 import ./keepsake { SaveButton }
 import ./picture/portrait_picture
 import ./progress
@@ -41,6 +42,7 @@ pub view Evening(latest: Portrait) {
           <button class="primary" autofocus on.click={game.begin_next_day()}>
             "Begin day {latest.day + 1}"
           </button>
+          <MapButton/>
         }
       </div>
     </div>
@@ -51,7 +53,7 @@ view LastChoices() {
   live is_moving_on = game.earned is not none and game.next_glacier is not none
 
   if @is_moving_on {
-    <button class="primary" autofocus on.click={game.start_next_glacier()}>"Next glacier"</button>
+    <button class="primary" autofocus on.click={await game.start_next_glacier()}>"Next glacier"</button>
   }
   <button
     class.primary={not @is_moving_on}
@@ -61,8 +63,9 @@ view LastChoices() {
     "Try this one again"
   </button>
   if not @is_moving_on and game.next_glacier is some(next) and progress.journey.is_open(next) {
-    <button on.click={game.start_next_glacier()}>"Next glacier"</button>
+    <button on.click={await game.start_next_glacier()}>"Next glacier"</button>
   }
+  <MapButton/>
   <SaveButton/>
 }
 

@@ -72,9 +72,25 @@ fn start_over() {
 
 pub fn start_next_glacier() {
   next = @next_glacier else return
-  if not progress.journey.is_open(next) { return }
   kept_game.drop(@glacier_number)
-  enter(next)
+  await ask_to_enter(next)
+}
+
+// It asks only if there's a day to lose. The game that's left stays kept.
+pub fn ask_to_enter(number: GlacierNumber) {
+  if number == @glacier_number or not progress.journey.is_open(number) { return }
+  if @saga.is_mid_day() {
+    is_agreed = await dialog.confirm(
+      "Leave in the middle of the day?",
+      detail: "Today's licking will be lost. Any earlier evening is kept.",
+      accept: "Leave",
+      decline: "Stay here",
+      is_destructive: true,
+    )
+    if not is_agreed { return }
+  }
+
+  enter(number)
 }
 
 fn enter(number: GlacierNumber) {

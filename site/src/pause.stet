@@ -1,6 +1,7 @@
 // The dialog that holds the game still, and explains it.
 import widgets/dialog
 import ./game
+import ./glacier_map { MapButton }
 import ./rules/saga { waking_percent }
 
 pub view Pause() {
@@ -20,10 +21,12 @@ pub view Pause() {
         <b>"Drain"</b>
         " the meltwater into a hollow. It refreezes wherever it pools, over the god or across the way home."
       </li>
+      <li><b>"Earn stars"</b>" by waking him, by never freezing fast, and by a time at or under par."</li>
     </ul>
     <div class="row">
       <button class="primary" autofocus on.click={game.resume()}>"Keep licking"</button>
       <button on.click={await game.ask_to_start_over()}>"Start over"</button>
+      <MapButton/>
     </div>
   </dialog.Dialog>
 }

@@ -15,6 +15,12 @@ pub view EarnedStars(win: Record) {
   </ul>
 }
 
+pub view RecordStars(record: Record?) {
+  <span class="stars" role="img" aria-label="{record?.stars() else 0} of 3 stars">
+    for star in Star.all { <StarIcon is_lit={record is some(it) and it.has(star)}/> }
+  </span>
+}
+
 view StarIcon(is_lit: Bool) {
   <span class="star" class.lit={is_lit}><Icon name={icons.star}/></span>
 }

@@ -2,6 +2,7 @@
 import ./rules/designs { GlacierNumber, design }
 import ./rules/flesh { blue_point }
 import ./rules/heat
+import ./rules/journey { Journey, most_stars }
 import ./rules/record { Record, Star }
 import ./rules/saga { Day, Freezes, Portrait, Saga, last_day, waking_percent }
 import ./rules/world { World }
@@ -86,3 +87,5 @@ pub fn reason(star: Star, win: Record, number: GlacierNumber, count: Freezes) ->
     :speed => "Missed par by {time(win.tenths - 10 * design(number).par_seconds)}"
   }
 }
+
+pub fn star_total(journey: Journey) -> Text { "{journey.stars()} of {most_stars} stars" }

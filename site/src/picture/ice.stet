@@ -10,9 +10,6 @@ import ./god_picture
 import ./outline { cell_pixels, outlines }
 import ./brush { Pen, disc, jitter, offscreen, polygons, shading, stroke, trace }
 
-// What never changes in a glacier is painted once, at this many times the world's size.
-const sharpness = 2.0
-
 // `cave` is what lies behind the ice, and `empty_cave` is the same once the god has left. `frost`
 // is the ice before any of it has melted.
 pub data Layers {
@@ -23,22 +20,23 @@ pub data Layers {
   first_lick: Vector,
 }
 
-pub fn Layers.new(number: GlacierNumber, untouched: Glacier) -> Layers {
+// What never changes in a glacier is painted once, at `sharpness` times the world's size.
+pub fn Layers.new(number: GlacierNumber, untouched: Glacier, sharpness: F64 = 2.0) -> Layers {
   terrain = Terrain(number)
-  cave = paint_cave(untouched, terrain)
+  cave = paint_cave(untouched, terrain, sharpness)
   god_picture.lay_down(cave)
   god_picture.draw(cave)
   (x, y) = design(number).first_lick
   Layers {
     cave: cave.canvas,
-    empty_cave: paint_cave(untouched, terrain).canvas,
-    frost: paint_frost(untouched, design(number).tint),
+    empty_cave: paint_cave(untouched, terrain, sharpness).canvas,
+    frost: paint_frost(untouched, design(number).tint, sharpness),
     cold_pockets: terrain.cold_pockets,
     first_lick: vector(F64(x), F64(y)),
   }
 }
 
-fn new_layer() -> Pen {
+fn new_layer(sharpness: F64) -> Pen {
   pen = offscreen(world_width * sharpness, world_height * sharpness)
   pen.scale(sharpness, sharpness)
   pen
@@ -48,8 +46,8 @@ fn shape_of(glacier: Glacier, is_inside: fn(Cell) -> Bool) -> Path2D {
   polygons(outlines(glacier.cells.map(cell => is_inside(cell))))
 }
 
-fn paint_cave(glacier: Glacier, terrain: Terrain) -> Pen {
-  pen = new_layer()
+fn paint_cave(glacier: Glacier, terrain: Terrain, sharpness: F64) -> Pen {
+  pen = new_layer(sharpness)
   pen.save()
 
   // An open cell that's well below the surface is in a hollow.
@@ -86,9 +84,9 @@ fn paint_boulder(pen: Pen, boulder: Circle, number: Int) {
   trace(pen, "#2b2320", 2.0, polygons([rim]))
 }
 
-fn paint_frost(glacier: Glacier, tint: (Int, Int)) -> HTMLCanvasElement {
+fn paint_frost(glacier: Glacier, tint: (Int, Int), sharpness: F64) -> HTMLCanvasElement {
   (hue, saturation) = tint
-  pen = new_layer()
+  pen = new_layer(sharpness)
   pen.fill_style = shading(pen, 240.0, world_height, [
     "hsl({hue - 9} {saturation + 10}% 85%)",
     "hsl({hue - 3} {saturation + 3}% 67%)",
@@ -98,14 +96,14 @@ fn paint_frost(glacier: Glacier, tint: (Int, Int)) -> HTMLCanvasElement {
   pen.fill_rect(0, 0, world_width, world_height)
   paint_facets(pen, 0.13)
   paint_salt(pen, glacier)
-  paint_shadow_of_god(pen)
+  paint_shadow_of_god(pen, sharpness)
   paint_salt_grains(pen, glacier)
   pen.canvas
 }
 
 // Through the ice he's dim and colorless, so it's plain where he is, and that he isn't showing yet.
-fn paint_shadow_of_god(pen: Pen) {
-  shadow = new_layer()
+fn paint_shadow_of_god(pen: Pen, sharpness: F64) {
+  shadow = new_layer(sharpness)
   god_picture.lay_down(shadow)
   god_picture.draw(shadow)
   pen.save()

@@ -106,6 +106,9 @@ pub fn Saga.is_over(self) -> Bool { @phase == :night and (@day == last_day or @i
 // Whether it's between its first lick and its last evening.
 pub fn Saga.is_under_way(self) -> Bool { (@day > 1 or @phase != :dawn) and not @is_over() }
 
+// Whether a day has begun, and hasn't reached its evening.
+pub fn Saga.is_mid_day(self) -> Bool { @phase is :daylight(_) | :dusk(_) }
+
 // Once a day has ended, this keeps to its portrait, though the pools go on freezing.
 pub fn Saga.percent_showing(self) -> Int {
   @portraits.get(@day - 1)?.percent else god.percent_showing(@world.glacier)

@@ -1,0 +1,214 @@
+import json
+import test_tabs { BrowserTab, css, open_blank_tab, wait }
+import ./helpers { hold_at, let_day_pass, open_slow_game, show_evening, tally, wake_him }
+import ./rules/old_page
+import ./rules/player { Player, champion, nearly_free, played }
+import ./rules/snapshot { Snapshot }
+
+with test_tabs
+
+fn open_map(tab: BrowserTab) {
+  if tab.count(css("dialog")) == 0 { tab.press("p") }
+  tab.click("Map")
+  wait(250ms)
+}
+
+fn place(number: Int) -> Text { css(".map li:nth-child({number}) button") }
+
+fn states(tab: BrowserTab) -> List<Text> {
+  tab.texts(css(".place"))
+    .map(text => ["Locked", "Game waiting"].first_where(it => text.ends_with(it)) else "")
+}
+
+fn portraits(tab: BrowserTab) -> List<Text> { tab.texts(css("figure:not(.unpainted)")) }
+
+// Fills the browser's storage as an earlier visit would have, which entered each game's glacier.
+fn remember(games: [Snapshot]) {
+  tab = open_blank_tab()
+  for kept in games {
+    tab.store(:local, kept_game.storage_key(kept.glacier_number), json.encode(kept))
+    tab.store(:local, "journey/open/{kept.glacier_number}", "true")
+    tab.store(:local, "entered", "{kept.glacier_number}")
+  }
+
+  tab.close()
+}
+
+test "a new browser's map has glacier 1 open and eight locked, each with its own picture" {
+  set_time_limit(5m)
+  tab = open_slow_game()
+  tab.resize(1280, 900)
+  open_map(tab)
+  expect tab.texts(css(".place"))[..2]
+    == ["1. First Rime Par 60 s", "2. The Salt Stair Par 65 s Locked"]
+  expect states(tab)[1..] == List.filled(8, "Locked") and tab.is_visible("0 of 27 stars")
+  var colors = Set<(Int, Int, Int)>()
+  for number in 1..=9 {
+    expect tab.is_disabled(place(number)) == (number > 1)
+    color = tab.color_at(css(".map li:nth-child({number}) canvas"), 235.0, 110.0)
+    colors.add((color.r, color.g, color.b))
+  }
+
+  expect colors.size == 9
+}
+
+test "the map works by keyboard, and Escape or the present glacier goes back to a still game" {
+  set_time_limit(5m)
+  tab = open_slow_game()
+  tab.key_down("down")
+  wait(2s)
+  tab.press("p")
+  tab.key_up("down")
+  paused = tab.texts(css("main > header, dialog"))
+  for _ in 0..2 { tab.press("tab") }
+  for key in ["escape", "enter"] {
+    expect tab.is_focused("Map")
+    tab.press("enter")
+    wait(3s)
+    expect tab.is_focused(place(1))
+    tab.press(key)
+    wait(1s)
+    expect tab.texts(css("main > header, dialog")) == paused
+  }
+}
+
+test "leaving in the middle of a day asks, and loses only that day" {
+  set_time_limit(10m)
+  remember([Snapshot(2, played(2, Player {}, 1))])
+  tab = open_slow_game()
+  second_evening = tab.texts(css("dialog"))
+  painted = tab.color_at(css(".portraits canvas"), 54.0, 110.0)
+  tab.click("Begin day 2")
+  hold_at(tab, 400.0, 200.0)
+  wait(10s)
+  tab.pointer_up()
+  open_map(tab)
+  shown = tab.texts(css("main > header, dialog"))
+  tab.click(place(1))
+  wait(1s)
+  tab.click("Stay here")
+  expect tab.texts(css("main > header, dialog")) == shown and tally(tab, "header")[0] == "50.0 s"
+
+  tab.click(place(1))
+  tab.click("Leave")
+  expect tab.has_text(css(".welcome"), "Glacier 1:") and tab.count(css("dialog")) == 0
+  let_day_pass(tab)
+  tab.reload()
+  expect tab.has_text(css("dialog"), "Glacier 1:") and portraits(tab) == ["Day 1: 0%"]
+
+  open_map(tab)
+  expect states(tab)[..3] == ["Game waiting", "Game waiting", "Locked"]
+  tab.click(place(2))
+  expect tab.texts(css("dialog")) == second_evening and tab.is_focused("Begin day 2")
+  expect tab.color_at(css(".portraits canvas"), 54.0, 110.0) == painted
+
+  // A day begins with its first lick, so nothing asks at dawn either.
+  tab.click("Begin day 2")
+  open_map(tab)
+  tab.click(place(1))
+  expect portraits(tab) == ["Day 1: 0%"] and tab.is_focused("Begin day 2")
+}
+
+test "leaving at dusk asks too, since the evening isn't kept yet" {
+  set_time_limit(5m)
+  remember([Snapshot(2, played(2, Player {}, 1)), Snapshot(1, nearly_free())])
+  tab = open_slow_game()
+  tab.click("Begin day 2")
+  hold_at(tab, 620.0, 460.0)
+  wait(3s)
+  tab.pointer_up()
+  expect tab.is_visible("He wakes!")
+  open_map(tab)
+  tab.click(place(2))
+  expect tab.is_visible("Leave in the middle of the day?")
+}
+
+test "nine games of three days fit in the browser together, and each opens after a reload" {
+  set_time_limit(10m)
+  games = List.filled_by(9, i => {
+    Snapshot(i + 1, played(i + 1, Player { ..champion(i + 1), drains: [], heeds_blue: false }, 3))
+  })
+
+  remember(games)
+  tab = open_slow_game()
+  for kept in games {
+    open_map(tab)
+    expect states(tab) == List.filled(9, "Game waiting")
+    tab.click(place(kept.glacier_number))
+    tab.reload()
+    expect tab.has_text(css("dialog"), "Glacier {kept.glacier_number}:")
+    expect portraits(tab) == List.filled_by(3, i => "Day {i + 1}: {kept.portraits[i].percent}%")
+  }
+
+  // A browser has room for 5 MB, and may take two bytes for a character.
+  expect tab.stored_keys(:local).sum(key => tab.stored(:local, key)?.size else 0) < 1_250_000
+
+  tab.store(:local, "game/4", json.encode(Snapshot { ..games[3], ticks: 5 }))
+  open_map(tab)
+  expect states(tab)[2..5] == ["Game waiting", "", "Game waiting"]
+}
+
+test "two tabs' wins make one record, and starting over in one doesn't drop the other's evening" {
+  set_time_limit(10m)
+  (first, second) = (open_slow_game(), open_slow_game())
+  day_one = Snapshot(1, nearly_free())
+  show_evening(first, Snapshot { ..day_one, freezes: 1 })
+  wake_him(first, 10 * 60)
+  expect tally(first, "dialog") == ["50.0 s", "1"]
+
+  kept = first.stored(:local, "game")
+  second.press("p")
+  second.click("Start over")
+  expect second.count(css("dialog")) == 0 and second.stored(:local, "game") == kept
+
+  // The second tab gets its first day by way of the map, so that it's never reloaded.
+  second.store(:local, "game", json.encode(day_one))
+  for number in [2, 1] {
+    open_map(second)
+    second.click(place(number))
+  }
+
+  wake_him(second, 30 * 60)
+  expect tally(second, "dialog") == ["70.0 s", "0"] and tally(first, "dialog") == ["50.0 s", "1"]
+  third = open_slow_game()
+  open_map(third)
+  expect third.texts(css(".times"))[0] == "Par 60 s · Best 50.0 s"
+  expect third.count(css(".map .star.lit")) == 3
+}
+
+test "the old page's glacier 40 opens at the first dawn of the ninth, silent and with no stars" {
+  set_time_limit(5m)
+  tab = open_slow_game()
+
+  // Even a game whose ice would pass for the new glacier's starts afresh.
+  for (furthest, number) in [(4, 4), (40, 9)] {
+    tab.store(:local, "preferences", json.fill(`{"glacier":?,"has_sound":false}`, furthest))
+    tab.store(:local, "game", old_page.kept_game(furthest, played(number, Player {}, 1)))
+    tab.reload()
+    expect tab.has_text(css(".welcome"), "Glacier {number}:") and tab.count(css("dialog")) == 0
+    expect tab.attribute("Sound", "aria-pressed") == "false"
+    open_map(tab)
+    expect states(tab) == List<Text>.filled(number, "") + List<Text>.filled(9 - number, "Locked")
+    expect tab.is_visible("0 of 27 stars")
+  }
+
+  // After its last glacier, a tab of the old page goes round to the first.
+  tab.store(:local, "preferences", `{"glacier":1}`)
+  tab.reload()
+  open_map(tab)
+  expect states(tab) == List.filled(9, "")
+}
+
+test "the map fits a phone either way up, and its places are large enough for a finger" {
+  set_time_limit(5m)
+  tab = open_slow_game()
+  tab.store(:local, "journey/record/9", `{"tenths":1185,"never_froze":true,"met_par":false}`)
+  open_map(tab)
+  for (width, height) in [(320, 480), (390, 800), (568, 320), (844, 390)] {
+    tab.resize(width, height)
+    expect not tab.overflows_horizontally(css("html, dialog, .place"))
+    for box in tab.bounding_boxes(css(".place")) {
+      expect box.height >= 44.0 and box.x >= 0.0 and box.x + box.width <= F64(width)
+    }
+  }
+}
