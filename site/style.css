@@ -148,6 +148,10 @@ dialog.evening {
 .earned li { display: flex; align-items: center; gap: 0.5em; margin: 0; }
 .earned .star { font-size: 1.3em; }
 .earned .missed { color: var(--mist); }
+.ending { padding: 0.6rem 0.9rem; border: 1px solid var(--gold); border-radius: 0.6rem; background: #ffd1661a; }
+.ending h3 { margin: 0; font: 1.1rem / 1.2 var(--font-heading); }
+.ending b { display: block; color: var(--gold); font-size: 2rem; font-weight: 500; }
+.ending p { margin: 0.3rem 0 0; }
 
 dialog.map { width: 58rem; max-width: 96vw; max-height: 96dvh; padding: clamp(0.6rem, 2.5vmin, 1.25rem); }
 .map > .row { align-items: baseline; gap: 0 1rem; }

@@ -26,7 +26,7 @@ pub view Evening(latest: Portrait) {
     <div class="account">
       <small>{words.title(game.glacier_number)}</small>
       <h2>{words.headline(latest)}</h2>
-      <p>{words.verdict(latest)}</p>
+      if game.is_ending { <Ending/> } else { <p>{words.verdict(latest)}</p> }
       if game.earned is some(win) { <EarnedStars win={win}/> }
       <Tally/>
       <dl class="parts">
@@ -49,24 +49,37 @@ pub view Evening(latest: Portrait) {
   </dialog.AlertDialog>
 }
 
-view LastChoices() {
-  live is_moving_on = game.earned is not none and game.next_glacier is not none
+view Ending() {
+  <div class="ending">
+    <h3>"The journey ends, with "<b>{words.star_total(progress.journey)}</b></h3>
+    <p>
+      "The last ice is behind him. His grandsons will make the world, and Auðumbla can rest her tongue."
+    </p>
+  </div>
+}
 
-  if @is_moving_on {
-    <button class="primary" autofocus on.click={await game.start_next_glacier()}>"Next glacier"</button>
+view LastChoices() {
+  if game.is_ending {
+    <MapButton class="primary" autofocus/>
+    <RetryButton/>
+  } else if game.earned is not none {
+    <NextButton class="primary" autofocus/>
+    <RetryButton/>
+    <MapButton/>
+  } else {
+    <RetryButton class="primary" autofocus/>
+    if game.next_glacier is some(next) and progress.journey.is_open(next) { <NextButton/> }
+    <MapButton/>
   }
-  <button
-    class.primary={not @is_moving_on}
-    autofocus={not @is_moving_on}
-    on.click={await game.ask_to_start_over()}
-  >
-    "Try this one again"
-  </button>
-  if not @is_moving_on and game.next_glacier is some(next) and progress.journey.is_open(next) {
-    <button on.click={await game.start_next_glacier()}>"Next glacier"</button>
-  }
-  <MapButton/>
   <SaveButton/>
+}
+
+view NextButton(...button) {
+  <button ... on.click={await game.start_next_glacier()}>"Next glacier"</button>
+}
+
+view RetryButton(...button) {
+  <button ... on.click={await game.ask_to_start_over()}>"Try this one again"</button>
 }
 
 view Painting(portrait: Portrait) {

@@ -22,6 +22,7 @@ var pace = Pace()
 
 pub live earned = record.earned(@glacier_number, @saga)
 pub live next_glacier = GlacierNumber.of(@glacier_number + 1)
+pub live is_ending = @earned is not none and @next_glacier is none
 
 // Moves the game on for one frame.
 pub fn advance(seconds: F64) {

@@ -1,6 +1,8 @@
 import json
 import test_tabs { BrowserTab, css, open_blank_tab, wait }
-import ./helpers { hold_at, let_day_pass, open_slow_game, show_evening, tally, wake_him }
+import ./helpers {
+  hold_at, let_day_pass, open_slow_game, saved_picture, show_evening, tally, wake_him,
+}
 import ./rules/old_page
 import ./rules/player { Player, champion, nearly_free, played }
 import ./rules/snapshot { Snapshot }
@@ -211,4 +213,22 @@ test "the map fits a phone either way up, and its places are large enough for a 
       expect box.height >= 44.0 and box.x >= 0.0 and box.x + box.width <= F64(width)
     }
   }
+}
+
+test "winning the ninth shows an ending, from which the map and the saved picture still work" {
+  set_time_limit(5m)
+  remember([Snapshot(9, played(9, Player {}, 3))])
+  tab = open_slow_game()
+  expect tab.count(css(".ending")) == 0 and not tab.is_visible("Next glacier")
+
+  two_stars = `{"tenths":1190,"never_froze":true,"met_par":false}`
+  for number in 1..=8 { tab.store(:local, "journey/record/{number}", two_stars) }
+  remember([Snapshot(9, played(9, champion(9), 3))])
+  tab.reload()
+  expect tab.texts(css(".ending b")) == ["19 of 27 stars"] and tab.is_focused("Map")
+  expect tab.texts(css("dialog button")) == ["Map", "Try this one again", "Save the portraits"]
+  expect saved_picture(tab)[1..4] == "PNG".bytes
+  open_map(tab)
+  tab.click(place(8))
+  expect tab.has_text(css(".welcome"), "Glacier 8:")
 }
