@@ -108,7 +108,6 @@ main > footer {
 .cold { --swatch: #2a5c4e; }
 .hollow { --swatch: #12203f; }
 .refrozen { --swatch: #60d2d0; }
-.boulder { --swatch: #6b5b51; }
 
 /* Its width is fixed, so that changing digits can't rewrap the footer and resize the picture. */
 .water-count { width: 17rem; margin: 0; white-space: nowrap; }
@@ -197,6 +196,26 @@ dialog.map { width: 58rem; max-width: 96vw; max-height: 96dvh; padding: clamp(0.
   .advice { grid-area: advice; align-self: center; font-size: 1.1rem; }
   .welcome { margin: 0; }
   main > footer, .legend { justify-content: center; text-align: center; }
+}
+
+/* On an upright phone the picture is just as tall as its width calls for, and the gauges have the rest. */
+@media (max-aspect-ratio: 2 / 3) {
+  main { grid-template-rows: minmax(min-content, 1fr) minmax(0, calc(100vw * 800 / 960)) 3.4rem auto; }
+  main > header { display: flex; flex-direction: column; gap: 1dvh; margin: 1.5dvh 1rem 0.5dvh; }
+  h1 { margin: 0; font-size: min(8vw, 4dvh); line-height: 1.1; }
+  .gauges { flex: 1; align-content: space-evenly; gap: 0 1rem; }
+  .gauges dd { font-size: min(8vw, 4dvh); }
+  .gauges .bar { height: 1.3dvh; border-radius: 1dvh; }
+  header .tally { flex-wrap: nowrap; gap: 0.5rem; margin: 0; font-size: min(5vw, 2.6dvh); }
+}
+
+/* A taller one has a whole row for each. */
+@media (max-aspect-ratio: 3 / 5) and (min-height: 700px) {
+  .gauges { grid-template-columns: 1fr; }
+  .gauges .gauge { display: grid; align-items: baseline; }
+  .gauges dt, .gauges dd { grid-area: 1 / 1; }
+  .gauges dt { font-size: min(5vw, 2.3dvh); }
+  .gauges dd { font-size: min(9vw, 10dvh - 11.5vw); line-height: 1.15; text-align: end; }
 }
 
 @media (max-height: 560px) and (orientation: landscape) {

@@ -125,13 +125,26 @@ test "a first dawn gives the glacier's name, its par and what's new, until the f
   expect tab.texts(css(".welcome")) == ["Glacier 1: First Rime Par 60 s"]
   tab.store(:local, "preferences", `{"glacier":3}`)
   tab.reload()
-  expect tab.texts(css(".welcome, .advice, .boulder")) == [
+  expect tab.texts(css(".welcome, .advice")) == [
     "Glacier 3: The Troll's Marbles Par 70 s",
     "Boulders never melt, so lick your way around them.",
-    "Boulders never melt",
   ]
 
   hold_at(tab, 290.0, 470.0)
   wait(1s)
   expect tab.count(css(".welcome")) == 0
+}
+
+test "on an upright phone the picture has no empty bands, and the gauges have the room" {
+  set_time_limit(120s)
+  tab = open_game()
+  for (width, height) in [(360, 640), (390, 664), (360, 740), (390, 800), (430, 932)] {
+    tab.resize(width, height)
+    picture = tab.bounding_box(stage())
+    expect picture.width == F64(width) and (picture.height - picture.width / 1.2).abs() < 1.0
+    expect tab.bounding_boxes(css(".bar")).all(bar => bar.height > 8.0)
+    expect height < 700 or tab.bounding_boxes(css(".bar")).all(bar => bar.width > 320.0)
+    footer = tab.bounding_box(css("footer"))
+    expect (footer.y + footer.height - F64(height)).abs() < 1.0
+  }
 }

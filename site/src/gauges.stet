@@ -1,6 +1,5 @@
 // The figures and the key that surround the picture.
 import ./game
-import ./rules/designs { design }
 import ./rules/flesh { blood_heat, blue_point, degree }
 import ./rules/saga { day_ticks, waking_percent }
 import ./rules/world { ticks_per_second }
@@ -56,9 +55,6 @@ pub view Legend() {
     <li class="cold"><b>"Cold pockets"</b>" drain warmth"</li>
     <li class="hollow"><b>"Hollows"</b>" take meltwater"</li>
     <li class="refrozen"><b>"Refrozen ice"</b>" is slow"</li>
-    if not design(game.glacier_number).boulders.is_empty() {
-      <li class="boulder"><b>"Boulders"</b>" never melt"</li>
-    }
   </ul>
 }
 
