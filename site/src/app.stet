@@ -12,7 +12,9 @@ import ./pause { Pause }
 import ./preferences
 import ./progress
 import ./rules/glacier { Glacier }
+import ./rules/journey { Journey }
 import ./rules/meltwater
+import ./rules/record
 import ./rules/saga { Saga }
 import ./rules/world { World }
 import ./sounds { SoundSwitch, Speaker, Synthesizer }
@@ -46,6 +48,16 @@ claim never uses Storage.set except [
 claim before game.start_over() {
   Saga.is_under_way returned false or dialog.confirm returned true
 }
+
+// The same goes for a day, and a locked glacier can't be entered.
+claim before game.enter(number) {
+  Journey.is_open(_, number) returned true
+    and (Saga.is_mid_day returned false or dialog.confirm returned true)
+}
+
+// A record changes only by a win, in this tab or in one that has stored it.
+claim never uses Journey.add_win except [progress.note_evening, progress.with_stored]
+claim never uses progress.store_record except [progress.improve_record]
 
 type Shortcut = pause | toggle_sound
 

@@ -37,7 +37,7 @@ task keep_each_evening {
   run while @saga.phase == :night
   restart on @glacier_number
 
-  if @earned is some(win) { progress.note_win(@glacier_number, win) } else { progress.save() }
+  progress.note_evening(@glacier_number, @saga)
   kept_game.keep(@glacier_number, @saga)
 }
 

@@ -33,6 +33,9 @@ pub fn keep(number: GlacierNumber, saga: Saga) {
 }
 
 pub fn drop(number: GlacierNumber) {
+  // A tab drops only an evening that it kept or opened itself.
+  claim before Storage.set(_, _, _) { last is_own(number) returned true }
+
   if is_own(number) { _ = Storage.set(:local, storage_key(number), none) }
   @own = none
 }

@@ -21,7 +21,9 @@ pub view Pause() {
         <b>"Drain"</b>
         " the meltwater into a hollow. It refreezes wherever it pools, over the god or across the way home."
       </li>
-      <li><b>"Earn stars"</b>" by waking him, by never freezing fast, and by a time at or under par."</li>
+      <li>
+        <b>"Earn stars"</b>" by waking him, by never freezing fast, and by a time at or under par."
+      </li>
     </ul>
     <div class="row">
       <button class="primary" autofocus on.click={game.resume()}>"Keep licking"</button>

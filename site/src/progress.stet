@@ -5,7 +5,8 @@ import storage
 import ./preferences
 import ./rules/designs { GlacierNumber, last_glacier }
 import ./rules/journey { Journey }
-import ./rules/record { Record, best_of }
+import ./rules/record { Record, best_of, earned, is_no_worse }
+import ./rules/saga { Saga }
 
 const entered_key = "entered"
 
@@ -49,8 +50,11 @@ pub fn note_entry(number: GlacierNumber) {
   save()
 }
 
-pub fn note_win(number: GlacierNumber, win: Record) {
-  @journey.add_win(number, win)
+pub fn note_evening(number: GlacierNumber, saga: Saga) {
+  // A win goes to its own glacier's record, just as it was earned.
+  claim before Journey.add_win(_, won, win) { won == number and earned(number, saga) == win }
+
+  if earned(number, saga) is some(win) { @journey.add_win(number, win) }
   save()
 }
 
@@ -66,6 +70,10 @@ pub fn save() {
 
 // This tab may not have heard of another's win yet.
 fn improve_record(number: GlacierNumber, record: Record) {
+  claim before store_record(changed, now) {
+    last stored_record(changed) returned was and is_no_worse(now, was)
+  }
+
   stored = stored_record(number)
   best = best_of(record, stored)
   if best != stored { store_record(number, best) }

@@ -38,6 +38,10 @@ pub fn Cell.room(self) -> Units {
 pub type Glacier { pub readonly cells: List<Cell> }
   claim @cells.size == cell_count
   claim every method { @units() == old @units() }
+  // A boulder never melts, and nor does any other rock.
+  claim every method {
+    every id in 0..cell_count { @cells[id].ground == (old @cells)[id].ground }
+  }
 
 pub fn Glacier.new(cell_at: fn(CellId) -> Cell) -> Glacier {
   Glacier { cells: List.filled_by(cell_count, id => cell_at(id)) }

@@ -41,7 +41,11 @@ pub type Saga {
   // The tongue always starts at the place where the cow's mouth is drawn.
   claim @world.tongue.beads[0] == mouth
   // Each day starts with the tongue at home, and warm.
-  claim if @phase == :dawn { @world.is_rested() }
+  claim if @phase == :dawn { @world.is_rested() and not @world.is_breathing() }
+  // A tongue that's stuck by daylight has always been counted.
+  claim if @phase is :daylight(_) and (@world.flesh.is_stuck() or @world.is_breathing()) {
+    @freezes != 0
+  }
   // No part of a day or a night changes the total units of water.
   claim every method { @world.glacier.units() == old @world.glacier.units() }
   // Every day that has ended has exactly one portrait.
@@ -50,11 +54,15 @@ pub type Saga {
   // A portrait's percentage is that of the ice which it keeps, and it never changes.
   claim every portrait in @portraits { god.is_showing(portrait.percent, portrait.glacier) }
   claim every method { @portraits.starts_with(old @portraits) }
+  // A dusk never runs past its end.
+  claim if @phase is :dusk(ticks_left) { ticks_left >= 1 }
   // No day follows the one on which he wakes.
   claim every portrait in @portraits { portrait.day == @day or not portrait.is_awake() }
 
 pub fn Saga.new(take world: World) -> Saga {
   proved require world.tongue.beads[0] == mouth and world.is_rested()
+  proved require world.ticks == 0 and not world.is_breathing()
+  claim result.daylight_ticks_used() == 0 and result.freezes == 0
 
   Saga { world }
 }
@@ -135,7 +143,11 @@ pub fn Saga.daylight_ticks_used(self) -> Int {
 }
 
 // The game's time, in tenths of a second.
-pub fn Saga.tenths(self) -> Int { @daylight_ticks_used().ceil_div(ticks_per_second / 10) }
+pub fn Saga.tenths(self) -> Int {
+  claim 6 * (result - 1) < @daylight_ticks_used() <= 6 * result
+
+  @daylight_ticks_used().ceil_div(ticks_per_second / 10)
+}
 
 pub fn Saga.tick(edit self, intent: Intent) {
   claim @world.ticks <= old @world.ticks + 1
@@ -166,6 +178,19 @@ pub fn Saga.tick(edit self, intent: Intent) {
 
   claim if @portraits.size > earlier { @portraits[earlier].glacier.cells == @world.glacier.cells }
 
+  // Each tick of daylight adds to the time, and no other does.
+  spec is_day = old @phase is :daylight(_)
+  claim @daylight_ticks_used() == old @daylight_ticks_used() + (if is_day { 1 } else { 0 })
+
+  // A freeze counts if a stretch sticks by daylight, unless one has since the tongue was last home.
+  spec would_count = is_day and not old @world.is_breathing()
+  claim if old @freezes is some(count) {
+    @freezes is some(now)
+      and now == count + (if would_count and @world.flesh.is_stuck() { 1 } else { 0 })
+  } else {
+    @freezes is none
+  }
+
   match @phase {
     :dawn => if intent is :reach(_) { @phase = :daylight(day_ticks) }
     :daylight(ticks_left) => {
@@ -195,6 +220,8 @@ pub fn Saga.sleep(edit self) {
   // It can't cut a day or a dusk short.
   claim if old @phase != :night { identical(self, old self) }
 
+  claim @daylight_ticks_used() == old @daylight_ticks_used() and @freezes == old @freezes
+
   // Nothing melts in the night.
   claim @world.glacier.has_kept_ice_of(old @world.glacier)
 
@@ -203,8 +230,9 @@ pub fn Saga.sleep(edit self) {
 
   if @phase != :night or @is_over() { return }
   @world.rest()
-  for _ in 0..night_ticks {
-    invariant @world.is_rested()
+  for passed in 0..night_ticks {
+    invariant @world.is_rested() and not @world.is_breathing()
+    invariant @world.ticks == old @world.ticks + passed
 
     @world.tick(:pull_back)
   }

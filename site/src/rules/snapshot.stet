@@ -4,6 +4,7 @@ import json { Json }
 import ./designs { GlacierNumber }
 import ./glacier { Cell, Glacier, Units, capacity }
 import ./grid { cell_count, columns }
+import ./record
 import ./saga { Day, Freezes, Portrait, Saga }
 import ./terrain { mouth }
 import ./world { World }
@@ -126,6 +127,18 @@ pub fn Snapshot.open(self, untouched: Glacier) -> Saga? {
 
   world = try World(try refilled(glacier, @cells), mouth, ticks: @ticks)
   Saga.at_evening(world, portraits, @freezes)
+}
+
+// So a reload never changes an evening's time, freezes or stars.
+pub proof fn reload_keeps_the_score(
+  kept: Snapshot,
+  before: Saga,
+  after: Saga,
+  number: GlacierNumber,
+) {
+  require kept.is_of(before) and kept.is_of(after)
+  claim after.tenths() == before.tenths() and after.freezes == before.freezes
+  claim record.earned(number, after) == record.earned(number, before)
 }
 
 // The same glacier later on, or none if melting, running and freezing couldn't leave it like that.

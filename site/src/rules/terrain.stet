@@ -70,6 +70,7 @@ fn scatter(sites: [(F64, F64)], spread: F64, edit rng: random.Rng) -> List<Circl
 
 pub fn Terrain.world(self) -> World {
   claim result.tongue.beads == [mouth] and result.is_rested()
+  claim result.ticks == 0 and not result.is_breathing()
 
   World(Glacier(id => @cell_at(id)), mouth) else panic("the mouth is above the ice")
 }

@@ -95,8 +95,10 @@ pub fn World.tick(edit self, intent: Intent) {
     any temperature in @flesh.temperatures { temperature <= 0 }
   }
 
-  // She hands it back as soon as it's home.
+  // She always does then, and hands it back as soon as it's home, but no sooner.
+  claim if @flesh.is_stuck() { @is_breathing() }
   claim if @tongue.is_home() { not @is_breathing() }
+  claim if old @is_breathing() and not @tongue.is_home() { @is_breathing() }
 
   // A tongue that's left in her mouth stays there, and stays warm.
   claim if intent == :pull_back and old @is_rested() { @is_rested() }
