@@ -232,3 +232,21 @@ test "winning the ninth shows an ending, from which the map and the saved pictur
   tab.click(place(8))
   expect tab.has_text(css(".welcome"), "Glacier 8:")
 }
+
+test "an evening that the browser couldn't store is still there after a visit to another glacier" {
+  set_time_limit(5m)
+  remember([Snapshot(2, played(2, Player {}, 1)), Snapshot(1, nearly_free())])
+  tab = open_slow_game()
+  tab.set_storage_full(true)
+  wake_him(tab, 300)
+  shown = tab.texts(css("dialog"))
+  for number in [2, 1] {
+    open_map(tab)
+    tab.click(place(number))
+  }
+
+  expect tab.texts(css("dialog")) == shown and portraits(tab).size == 2
+  tab.click("Try this one again")
+  open_map(tab)
+  expect states(tab)[..2] == ["", "Game waiting"] and tab.is_visible("3 of 27 stars")
+}

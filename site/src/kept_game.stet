@@ -6,8 +6,11 @@ import ./rules/glacier { Glacier }
 import ./rules/saga { Saga }
 import ./rules/snapshot { Snapshot }
 
-// The latest evening that this tab has kept or opened.
-var own: Snapshot? = none
+// For each glacier, the latest evening that this tab has stored or found stored.
+var own = Map<GlacierNumber, Snapshot>()
+
+// An evening that the browser refused stays here, so that leaving by the map doesn't lose it.
+var refused = Map<GlacierNumber, Snapshot>()
 
 // The page used to keep its one game under "game", and only one on the first glacier can go on.
 pub fn storage_key(number: GlacierNumber) -> Text {
@@ -20,15 +23,18 @@ fn stored(number: GlacierNumber) -> Snapshot? {
 }
 
 pub fn open(number: GlacierNumber, untouched: Glacier) -> Saga? {
+  if @refused.get(number) is some(evening) { return evening.open(untouched) }
   (try stored(number)).open(untouched)
 }
 
-// An evening that has just been opened is there already. If the browser refuses another, play goes
-// on.
+// An evening that has just been opened is there already.
 pub fn keep(number: GlacierNumber, saga: Saga) {
   evening = Snapshot(number, saga)
   if stored(number) == evening or Storage.set(:local, storage_key(number), json.encode(evening)) {
-    @own = evening
+    @own[number] = evening
+    _ = @refused.swap_remove(number)
+  } else {
+    @refused[number] = evening
   }
 }
 
@@ -37,7 +43,10 @@ pub fn drop(number: GlacierNumber) {
   claim before Storage.set(_, _, _) { last is_own(number) returned true }
 
   if is_own(number) { _ = Storage.set(:local, storage_key(number), none) }
-  @own = none
+  _ = @own.swap_remove(number)
+  _ = @refused.swap_remove(number)
 }
 
-fn is_own(number: GlacierNumber) -> Bool { @own is not none and stored(number) == @own }
+fn is_own(number: GlacierNumber) -> Bool {
+  stored(number) is some(evening) and @own.get(number) == evening
+}
