@@ -127,7 +127,7 @@ const designs = [
     tint: (208, 76),
     first_lick: (560, 250),
     cold_pockets: [(330, 420, 130), (490, 500, 130), (650, 500, 120), (790, 540, 110)],
-    hollows: [(690, 690, 120)],
+    hollows: [(690, 692, 117)],
     boulders: [
       (110, 320, 84), (215, 275, 40), (280, 262, 28), (335, 262, 28), (395, 268, 34),
       (465, 278, 42),

@@ -3,14 +3,17 @@ import ./player { Player, champion, played }
 import ./record
 import ./terrain { Terrain }
 
-test "all three stars can be won on each glacier, in one game" {
+test "all three stars can be won on each glacier, in one game, and each takes longer" {
   set_time_limit(120s)
+  var previous = 0
   for number in 1..=9 {
     saga = played(number, champion(number), 3)
     expect saga.is_god_awake() and saga.is_over()
     expect saga.portraits.count(portrait => portrait.percent >= 90) == 1
     expect saga.freezes == 0 and saga.tenths() <= 10 * design(number).par_seconds
     expect record.earned(number, saga)?.stars() == 3
+    expect saga.tenths() > previous
+    previous = saga.tenths()
   }
 }
 

@@ -53,7 +53,7 @@ pub table champion(number: GlacierNumber) -> Player {
   5    => route(9, [(270, 360)], [(490, 530), (340, 640), (600, 450), (670, 650)])
   6    => route(8, [(340, 370)], [(450, 470), (240, 590), (540, 410), (590, 680)])
   7    => route(7, [(670, 210), (650, 380)], [(590, 650), (360, 650)])
-  8    => route(10, [(580, 210), (540, 400)], [(680, 480), (680, 660)])
+  8    => route(10, [(580, 210), (560, 400)], [(570, 450), (680, 680)])
   else => route(12, [(640, 210), (580, 380)], [(450, 410), (580, 680)])
 }
 
