@@ -25,6 +25,12 @@ live other_tabs = storage.watch("journey/", on.outside_change: @journey = with_s
 task save_on_opening { save() }
 
 fn with_stored(take known: Journey) -> Journey {
+  // Whatever is stored, this tab loses nothing by reading it.
+  claim every number: GlacierNumber {
+    is_no_worse(result.record(number), (old known).record(number))
+      and (result.is_open(number) or not (old known).is_open(number))
+  }
+
   known.open_up_to(preferences.old_furthest)
   for number in 1..=last_glacier {
     if Storage.get(:local, open_key(number)) is not none { known.open_up_to(number) }

@@ -22,7 +22,11 @@ pub fn Journey.record(self, number: GlacierNumber) -> Record? { @records[number 
 
 pub fn Journey.stars(self) -> Int { @records.sum(record => record?.stars() else 0) }
 
-pub fn Journey.open_up_to(edit self, number: GlacierNumber) { @furthest = max(@furthest, number) }
+pub fn Journey.open_up_to(edit self, number: GlacierNumber) {
+  claim @records == old @records
+
+  @furthest = max(@furthest, number)
+}
 
 pub fn Journey.add_win(edit self, number: GlacierNumber, win: Record) {
   claim has_gained_just(win, @record(number), old @record(number))
