@@ -41,13 +41,13 @@ view Place(number: GlacierNumber) {
   live is_open = progress.journey.is_open(number)
   live is_here = number == game.glacier_number
   live record = progress.journey.record(number)
-  var has_game = false
+  var game_note = ""
 
   // Making a glacier takes a moment, so the map opens first and the places take turns.
   fn survey(canvas: HTMLCanvasElement) {
     await sleep(20ms * number)
     untouched = Terrain(number).world().glacier
-    @has_game = kept_game.open(number, untouched) is not none
+    if kept_game.open(number, untouched) is some(kept) { @game_note = words.game_note(kept) }
     if canvas.get_context("2d") is some(pen) { thumbnail.draw(pen, number, untouched) }
   }
 
@@ -71,7 +71,7 @@ view Place(number: GlacierNumber) {
       if @record is some(best) { " · Best {words.time(best.tenths)}" }
     </span>
     <span class="state">
-      if not @is_open { <Icon name={icons.lock}/>"Locked" } else if @has_game { "Game waiting" }
+      if not @is_open { <Icon name={icons.lock}/>"Locked" } else { {@game_note} }
     </span>
   </button>
 }

@@ -18,8 +18,10 @@ fn open_map(tab: BrowserTab) {
 fn place(number: Int) -> Text { css(".map li:nth-child({number}) button") }
 
 fn states(tab: BrowserTab) -> List<Text> {
-  tab.texts(css(".place"))
-    .map(text => ["Locked", "Game waiting"].first_where(it => text.ends_with(it)) else "")
+  tab.texts(css(".place")).map(
+    text => ["Locked", "Game waiting", "Portraits kept"].first_where(it => text.ends_with(it))
+      else ""
+  )
 }
 
 fn portraits(tab: BrowserTab) -> List<Text> { tab.texts(css("figure:not(.unpainted)")) }
@@ -111,6 +113,24 @@ test "leaving in the middle of a day asks, and loses only that day" {
   expect portraits(tab) == ["Day 1: 0%"] and tab.is_focused("Begin day 2")
 }
 
+test "a game that's over has its portraits kept, and choosing it shows its last evening" {
+  set_time_limit(5m)
+  win = played(2, champion(2), 3)
+  loss = played(3, Player { lets_go_at_degrees: 37 }, 3)
+  remember([Snapshot(3, loss), Snapshot(2, win), Snapshot(1, played(1, Player {}, 1))])
+  tab = open_slow_game()
+  for (number, saga, headline) in [(2, win, "Búri is free!"), (3, loss, "Búri sleeps on")] {
+    open_map(tab)
+    expect states(tab)[..4] == ["Game waiting", "Portraits kept", "Portraits kept", "Locked"]
+    tab.click(place(number))
+    expect tab.has_text(css("dialog"), "Glacier {number}:") and tab.texts(css("h2")) == [headline]
+    expect portraits(tab) == saga.portraits.map(it => "Day {it.day}: {it.percent}%")
+  }
+
+  // A win is over even though it has days to spare.
+  expect win.day < 3 and loss.day == 3
+}
+
 test "leaving at dusk asks too, since the evening isn't kept yet" {
   set_time_limit(5m)
   remember([Snapshot(2, played(2, Player {}, 1)), Snapshot(1, nearly_free())])
@@ -135,7 +155,7 @@ test "nine games of three days fit in the browser together, and each opens after
   tab = open_slow_game()
   for kept in games {
     open_map(tab)
-    expect states(tab) == List.filled(9, "Game waiting")
+    expect states(tab) == List.filled(9, "Portraits kept")
     tab.click(place(kept.glacier_number))
     tab.reload()
     expect tab.has_text(css("dialog"), "Glacier {kept.glacier_number}:")
@@ -147,7 +167,7 @@ test "nine games of three days fit in the browser together, and each opens after
 
   tab.store(:local, "game/4", json.encode(Snapshot { ..games[3], ticks: 5 }))
   open_map(tab)
-  expect states(tab)[2..5] == ["Game waiting", "", "Game waiting"]
+  expect states(tab)[2..5] == ["Portraits kept", "", "Portraits kept"]
 }
 
 test "two tabs' wins make one record, and starting over in one doesn't drop the other's evening" {
