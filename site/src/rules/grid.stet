@@ -76,3 +76,13 @@ pub fn neighbor(id: CellId, across: Int, down: Int) -> CellId? {
   if not (0 <= id % columns + across < columns) { return none }
   CellId.of(id + down * columns + across)
 }
+
+// The cells that share a side with a cell.
+pub fn cells_beside(id: CellId) -> List<CellId> {
+  var found = List<CellId>()
+  if id >= columns { found.push(id - columns) }
+  if id % columns > 0 { found.push(id - 1) }
+  if id % columns < columns - 1 { found.push(id + 1) }
+  if id < cell_count - columns { found.push(id + columns) }
+  found
+}
