@@ -136,7 +136,7 @@ test "leaving at dusk asks too, since the evening isn't kept yet" {
   remember([Snapshot(2, played(2, Player {}, 1)), Snapshot(1, nearly_free())])
   tab = open_slow_game()
   tab.click("Begin day 2")
-  hold_at(tab, 620.0, 460.0)
+  hold_at(tab, 700.0, 550.0)
   wait(3s)
   tab.pointer_up()
   expect tab.is_visible("He wakes!")

@@ -89,6 +89,8 @@ pub fn reason(star: Star, win: Record, number: GlacierNumber, count: Freezes) ->
 }
 
 // What the map says of a glacier's kept game.
-pub fn game_note(kept: Saga) -> Str { if kept.is_over() { "Portraits kept" } else { "Game waiting" } }
+pub fn game_note(kept: Saga) -> Str {
+  if kept.is_over() { "Portraits kept" } else { "Game waiting" }
+}
 
 pub fn star_total(journey: Journey) -> Text { "{journey.stars()} of {most_stars} stars" }

@@ -1,6 +1,5 @@
 import random
-import ./glacier { Cell }
-import ./grid { cell_count, columns }
+import ./grid { columns }
 
 // Reads a picture of the world's top left corner, in which # is ice, R is rock and ~ is water.
 fn pictured(lines: [Str]) -> Glacier {

@@ -77,6 +77,10 @@ pub fn neighbor(id: CellId, across: Int, down: Int) -> CellId? {
   CellId.of(id + down * columns + across)
 }
 
+pub spec fn share_a_side(a: CellId, b: CellId) -> Bool {
+  (a % columns - b % columns).abs() + (a / columns - b / columns).abs() == 1
+}
+
 // The cells that share a side with a cell.
 pub fn cells_beside(id: CellId) -> List<CellId> {
   var found = List<CellId>()

@@ -44,16 +44,17 @@ pub fn Player.decide(edit self, world: World) -> Intent {
   :reach(grid.center(nearest.cell))
 }
 
-// A player who wins under par and never freezes. These were the best of 240 random routes each.
+// A player who wins under par and never freezes. These were picked from the best of many random
+// routes. Any change to how ice melts sends them another way, and they have to be found again.
 pub table champion(number: GlacierNumber) -> Player {
-  1    => route(9, [(370, 250)], [(400, 480), (230, 540), (400, 570), (330, 420), (630, 670)])
-  2    => route(6, [(310, 300)], [(320, 600), (560, 530), (670, 660)])
-  3    => route(7, [(310, 260)], [(260, 570), (500, 480), (590, 650)])
-  4    => route(6, [(300, 370)], [(630, 440), (530, 680)])
-  5    => route(9, [(270, 360)], [(490, 530), (340, 640), (600, 450), (670, 650)])
+  1    => route(10, [(370, 250)], [(410, 460), (240, 560), (420, 560), (330, 420), (640, 690)])
+  2    => route(8, [(310, 300)], [(320, 600), (540, 510), (680, 680)])
+  3    => route(9, [(310, 260)], [(270, 580), (500, 490), (590, 660)])
+  4    => route(7, [(300, 370)], [(650, 440), (550, 670)])
+  5    => route(7, [(270, 360)], [(510, 530), (350, 660), (590, 460), (670, 650)])
   6    => route(8, [(340, 370)], [(450, 470), (240, 590), (540, 410), (590, 680)])
-  7    => route(7, [(670, 210), (650, 380)], [(590, 650), (360, 650)])
-  8    => route(10, [(580, 210), (560, 400)], [(570, 450), (680, 680)])
+  7    => route(9, [(670, 210), (650, 380)], [(590, 650), (360, 640)])
+  8    => route(9, [(580, 210), (560, 400)], [(590, 440), (690, 680)])
   else => route(12, [(640, 210), (580, 380)], [(450, 410), (580, 680)])
 }
 
@@ -76,11 +77,12 @@ pub fn played(number: GlacierNumber, take player: Player, days: Int) -> Saga {
   saga
 }
 
-// The first evening of glacier 1, with 89% of him showing and no freeze.
+// The first evening of glacier 1, with 89% of him showing and no freeze. The player lets go just
+// before he would wake.
 pub fn nearly_free() -> Saga {
   var saga = Saga(Terrain(1).world()), player = champion(1)
   while saga.phase != :night {
-    saga.tick(if saga.percent_showing() < 89 { player.decide(saga.world) } else { :pull_back })
+    saga.tick(if saga.world.ticks < 2310 { player.decide(saga.world) } else { :pull_back })
   }
 
   saga
@@ -89,7 +91,7 @@ pub fn nearly_free() -> Saga {
 // A lick at this place then wakes him in so many ticks. A page test can start one only every 15
 // ticks, so there are two: to end on a multiple of 15, and on the tick after.
 pub fn last_lick(ending_tick: Int) -> (Vector, Int) {
-  if ending_tick % 15 == 0 { (vector(620.0, 460.0), 91) } else { (vector(640.0, 470.0), 92) }
+  if ending_tick % 15 == 0 { (vector(700.0, 550.0), 106) } else { (vector(700.0, 540.0), 107) }
 }
 
 // That game's winning evening, if he's woken after so many ticks of daylight in all.

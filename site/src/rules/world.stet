@@ -1,7 +1,8 @@
 // The ice, the tongue and its warmth, advancing together. The page's three rules are claimed here.
 import ./bead
+import ./crumbs
 import ./flesh { Flesh, blood_heat, blue_point, degree, fastest_cooling }
-import ./glacier { Cell, Glacier, Units, rime_units }
+import ./glacier { Cell, Glacier, Units, capacity, rime_units }
 import ./grid { CellId, Point, cell_count }
 import ./heat
 import ./lineage
@@ -70,8 +71,8 @@ pub fn World.tick(edit self, intent: Intent) {
   // Melting, running and freezing never change the total units of water.
   claim @glacier.units() == old @glacier.units()
 
-  // Ice melts only while she licks, and only near the tip.
-  claim has_melted_only_near(old @tongue.tip(), @glacier, old @glacier)
+  // Ice melts only while she licks, and beyond the tip's reach only crumbs go.
+  claim has_shed_only_crumbs(old @tongue.tip(), @glacier, old @glacier)
   claim if intent == :pull_back { @glacier.has_kept_ice_of(old @glacier) }
 
   // Refrozen ice is slow, whatever ground it's in.
@@ -145,6 +146,44 @@ spec fn has_melted_only_near(tip: Point, after: Glacier, before: Glacier) -> Boo
   }
 }
 
+// Whether each cell that has lost ice is that near, or is in a crumb that the lick has cut loose.
+spec fn has_shed_only_crumbs(tip: Point, after: Glacier, before: Glacier) -> Bool {
+  every id in 0..cell_count {
+    if after.cells[id].ice < before.cells[id].ice {
+      grid.center(id).is_within(32 * grid.grains_per_pixel, tip) or is_cut_loose(id, tip, before)
+    }
+  }
+}
+
+// Whether a lick leaves a cell in a crumb that shares a side with a cell which it has cleared.
+spec fn is_cut_loose(id: CellId, tip: Point, before: Glacier) -> Bool {
+  any piece: List<CellId> {
+    piece.has(id) and crumbs.is_crumb(piece, once_licked(before, tip)) and any own in piece {
+      any other in 0..cell_count {
+        grid.share_a_side(own, other) and is_cleared(other, tip, before)
+      }
+    }
+  }
+}
+
+spec fn is_cleared(id: CellId, tip: Point, before: Glacier) -> Bool {
+  before.cells[id].ice > 0 and once_licked(before, tip)[id].ice == 0
+}
+
+// The cells as a lick leaves them, before any crumb has gone.
+spec fn once_licked(before: Glacier, tip: Point) -> List<Cell> {
+  range_list(0, cell_count).map(id => {
+    cell = before.cells[id]
+    is_reached = grid.center(id).is_within(32 * grid.grains_per_pixel, tip)
+    if is_reached { thawed(cell, melting_rate(cell)) } else { cell }
+  })
+}
+
+fn thawed(cell: Cell, most: Units) -> Cell {
+  amount = min(most, cell.ice)
+  Cell { ..cell, ice: cell.ice - amount, water: cell.water + amount }
+}
+
 // Whether no refrozen cell has lost more than one of its last 12 units. Plain old ice has just 12,
 // and loses one to each lick.
 spec fn is_refrozen_ice_slow(after: Glacier, before: Glacier) -> Bool {
@@ -175,10 +214,11 @@ fn World.reach(edit self, target: Point) {
   claim @glacier.units() == old @glacier.units()
   claim @tongue.beads[0] == (old @tongue.beads)[0]
   claim lineage.has_crept(@tongue.beads, old @tongue.beads)
-  claim has_melted_only_near(old @tongue.tip(), @glacier, old @glacier)
+  claim has_shed_only_crumbs(old @tongue.tip(), @glacier, old @glacier)
   claim is_refrozen_ice_slow(@glacier, old @glacier)
 
   @licked = lick(edit @glacier, @tongue.tip())
+  shed_crumbs(edit @glacier, @licked, @tongue.tip())
   motion.reach(edit @tongue, target, @glacier)
   motion.slither(edit @tongue, @glacier, @ticks)
 }
@@ -219,6 +259,23 @@ fn lick(edit glacier: Glacier, tip: Point) -> List<CellId> {
   }
 
   icy
+}
+
+// Melts the crumbs beside the cells that a lick has just cleared.
+fn shed_crumbs(edit glacier: Glacier, licked: [CellId], tip: Point) {
+  claim glacier.units() == old glacier.units()
+  claim glacier.is_as_open_as(old glacier)
+
+  cleared = licked.filter(id => glacier.cells[id].ice == 0)
+  falling = crumbs.next_to(cleared, glacier).filter(id => can_crumble(id, glacier, tip))
+  for id in falling { glacier.melt(id, capacity) }
+}
+
+// Refrozen ice is slow even in a crumb. A tick can take its last unit, but not if the lick has just
+// taken another.
+fn can_crumble(id: CellId, glacier: Glacier, tip: Point) -> Bool {
+  cell = glacier.cells[id]
+  not cell.has_refrozen or (cell.ice == 1 and not grid.center(id).is_within(lick_radius, tip))
 }
 
 // New ice closes in right up to the tongue's body, but leaves the cells that it's lying in.

@@ -156,3 +156,125 @@ test "wild scribbling keeps every rule" {
     expect world.glacier.cells.any(cell => cell.has_refrozen)
   }
 }
+
+const picture_corner = 10 * grid.columns + 8
+
+// Builds a world from a picture of what's below her mouth. # is old ice, s is old salt, which two
+// licks clear, and R is rock. F is refrozen ice, and a digit is that many refrozen units.
+//
+// A lick at her mouth reaches the cells that are marked here:  ..xxxxx..
+//                                                              ....x....
+fn pictured(lines: [Str]) -> World {
+  world_of(at => {
+    match lines.get(at.y / 80 - 10)?.bytes.get(at.x / 80 - 8) else '.' {
+      '#' => Cell { ice: 12 }
+      's' => Cell { ice: 12, ground: :salt }
+      'R' => Cell { ground: :rock }
+      'F' => Cell { ice: 12, has_refrozen: true }
+      digit => Cell { ice: digit.to_digit(10) else 0, has_refrozen: digit.is_digit() }
+    }
+  })
+}
+
+fn World.lick_at_mouth(edit self, ticks: Int) { @hold(mouth.x, mouth.y, ticks) }
+
+fn World.icy_cells(self) -> Int { @glacier.cells.count(cell => cell.ice > 0) }
+
+fn World.ice_at(self, across: Int, down: Int) -> Int {
+  @glacier.cells[picture_corner + down * grid.columns + across].ice
+}
+
+test "a block of 2 by 4 turns to water on the tick that its neck is cleared" {
+  var world = pictured([
+    "R#s####",
+    "...####",
+  ])
+  world.lick_at_mouth(1)
+  expect world.icy_cells() == 10 and world.ice_at(6, 1) == 12
+  world.lick_at_mouth(1)
+  expect world.icy_cells() == 1 and world.ice_at(1, 0) == 12
+  expect world.glacier.cells.sum(cell => Int(cell.water)) == 9 * 12
+}
+
+test "a block of 3 by 3 hangs until a later lick clears one of its corners" {
+  var world = pictured([
+    "R#sssss###",
+    ".......###",
+    ".......###",
+  ])
+  world.lick_at_mouth(60)
+  world.let_go(60)
+  expect world.icy_cells() == 1 + 9
+
+  // From here the tip reaches only the block's top left corner.
+  while world.ice_at(7, 0) > 0 {
+    expect world.icy_cells() == 1 + 9
+    world.hold(1040, 600, 1)
+  }
+
+  expect world.icy_cells() == 1
+}
+
+test "three cells stay if a boulder shares a side with one, and go if it's only at a corner" {
+  for (below, left) in [(".........R", 3), ("..........R", 0)] {
+    var world = pictured(["......s###", below])
+    world.lick_at_mouth(2)
+    expect world.icy_cells() == left
+    world.lick_at_mouth(60)
+    expect world.icy_cells() == left
+  }
+}
+
+test "two pieces of five that meet only at a corner both go" {
+  var world = pictured([
+    "...sss...",
+    "..##.#...",
+    "..##.#...",
+    "...#.#...",
+    "....##...",
+  ])
+  world.lick_at_mouth(1)
+  expect world.icy_cells() == 3 + 10
+  world.lick_at_mouth(1)
+  expect world.icy_cells() == 0
+}
+
+test "a crumb stays while it's only thinned, or while a lick clears cells that aren't beside it" {
+  var world = pictured(["..s...##"])
+  world.lick_at_mouth(11)
+  expect world.icy_cells() == 2
+  world.let_go(600)
+  expect (world.ice_at(6, 0), world.ice_at(7, 0)) == (1, 12)
+  world.lick_at_mouth(1)
+  expect world.icy_cells() == 0
+}
+
+test "a piece is judged once the whole lick is over" {
+  // Neither neck alone would cut it loose.
+  var world = pictured([
+    "R#s###s#R",
+    "...###...",
+  ])
+  world.lick_at_mouth(2)
+  expect world.icy_cells() == 2
+}
+
+test "a crumb's old ice goes, but its refrozen ice is never quicker than a unit a tick" {
+  var world = pictured([
+    "....s3.",
+    "....F#F",
+    "....#1#",
+  ])
+  world.lick_at_mouth(2)
+  expect world.icy_cells() == 3
+  expect (world.ice_at(5, 0), world.ice_at(4, 1), world.ice_at(6, 1)) == (1, 10, 12)
+}
+
+test "refrozen cells count toward a piece's size, and join it to rock" {
+  for line in ["......s####FFFFF", "......s##FR"] {
+    var world = pictured([line])
+    before = world.icy_cells()
+    world.lick_at_mouth(2)
+    expect world.icy_cells() == before - 1
+  }
+}
