@@ -27,6 +27,25 @@ test "old salt chimes, and ice that has refrozen in a vein doesn't" {
   expect sound_of_licking(Cell { ice: 12, ground: :salt, has_refrozen: true }) == :slurp
 }
 
+test "a crumb makes no sound of its own, even if it's salt" {
+  // The lick reaches the first of these three cells, and the others are salt.
+  neck = Point { x: mouth.x, y: mouth.y + 280 }.cell()
+  glacier = Glacier(id => {
+    is_crumb = id == neck + grid.columns or id == neck + 2 * grid.columns
+    if is_crumb {
+      Cell { ice: 12, ground: :salt }
+    } else {
+      Cell { ice: if id == neck { 1 } else { 0 } }
+    }
+  })
+
+  var world = World(glacier, mouth) else panic("the mouth is in the air")
+  world.tick(:reach(mouth))
+  expect world.puffs.size == 2 and licking_cue(world) == :slurp
+  world.tick(:reach(mouth))
+  expect licking_cue(world) is none
+}
+
 test "sound stays off after a reload, until M turns it on" with test_tabs {
   set_time_limit(120s)
   tab = open_game()

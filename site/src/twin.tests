@@ -1,10 +1,14 @@
 // Plays the page and the bare rules side by side, so that a test can compare the picture with them.
-import test_tabs { BrowserTab, open_tab, wait }
+import json
+import test_tabs { BrowserTab, open_blank_tab, open_tab, wait }
 import ./helpers { point_at }
+import ./rules/carving { opened }
 import ./rules/grid { Point, vector }
 import ./rules/saga { Saga }
+import ./rules/snapshot { Snapshot }
 import ./rules/terrain { Terrain }
 import ./rules/world { Intent }
+import ./kept_game
 
 pub data Twin { tab: BrowserTab, saga: Saga, intent: Intent = :pull_back }
 
@@ -13,6 +17,20 @@ pub fn Twin.new() -> Twin {
   tab.set_frame_rate(4)
   wait(1s)
   Twin { tab, saga: Saga(Terrain(1).world()) }
+}
+
+// Goes on from a first evening that the browser has kept.
+pub fn Twin.at_dawn_after(evening: Snapshot) -> Twin {
+  tab = open_blank_tab()
+  tab.store(:local, "preferences", json.fill(`{"glacier":?}`, evening.glacier_number))
+  tab.store(:local, kept_game.storage_key(evening.glacier_number), json.encode(evening))
+  tab.visit("/")
+  tab.set_frame_rate(4)
+  tab.click("Begin day 2")
+  wait(1s)
+  var saga = opened(evening)
+  saga.sleep()
+  Twin { tab, saga }
 }
 
 pub fn Twin.hold_at(edit self, x: F64, y: F64) {

@@ -3,7 +3,7 @@ import browser
 import math { pi, tau }
 import ../rules/god
 import ../rules/grid { Vector, vector }
-import ../rules/world { World }
+import ../rules/world { World, puff_ticks }
 import ./brush { Pen, disc, fill, glow, jitter, stroke }
 import ./god_picture
 
@@ -14,6 +14,21 @@ pub fn draw_chips(pen: Pen, world: World, seconds: F64) {
     flight = vector(jitter(id, 1) - 0.5, jitter(id, 2) - 0.7) * 46.0 * age
     color = if world.glacier.cells[id].is_old_salt() { "#ffd166" } else { "#fff" }
     disc(pen, color, grid.center(id).pixels() + flight, 2.8 * (1.0 - age))
+  }
+}
+
+// Snow spreads from where each crumb was, and fades. If `is_still`, it only fades.
+pub fn draw_puffs(pen: Pen, world: World, is_still: Bool) {
+  for puff in world.puffs {
+    age = F64(world.ticks - puff.tick) / F64(puff_ticks)
+    spread = if is_still { 0.5 } else { age.sqrt() }
+    middle = grid.center(puff.cell).pixels()
+    glow(pen, "255 255 255", 0.8 * (1.0 - age), middle, 8.0 + 12.0 * spread)
+    for flake in 0..5 {
+      angle = (F64(flake) + jitter(puff.cell, flake)) * tau / 5.0
+      flight = vector(angle.cos(), angle.sin()) * (8.0 + 16.0 * jitter(flake, puff.cell)) * spread
+      disc(pen, "rgb(255 255 255 / {(1.0 - age).to_fixed(2)})", middle + flight, 1.5)
+    }
   }
 }
 

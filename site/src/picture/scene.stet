@@ -9,8 +9,9 @@ import ./flourishes
 import ./ice { Layers }
 import ./brush { Pen }
 
-// `seconds` drives whatever moves just for show.
-pub fn draw(pen: Pen, saga: Saga, layers: Layers, seconds: F64) {
+// `clock` is in seconds, and drives whatever moves just for show, unless that should keep still.
+pub fn draw(pen: Pen, saga: Saga, layers: Layers, clock: F64, is_still: Bool) {
+  seconds = if is_still { 0.0 } else { clock }
   camera = Camera(F64(pen.canvas.width), F64(pen.canvas.height))
   pen.reset_transform()
   pen.scale(camera.scale, camera.scale)
@@ -20,7 +21,12 @@ pub fn draw(pen: Pen, saga: Saga, layers: Layers, seconds: F64) {
   ice.draw_cave(pen, layers, has_sleeper: not saga.is_god_awake())
   ice.draw(pen, saga.world.glacier, layers)
   for pocket in layers.cold_pockets { ice.draw_cold_pocket(pen, pocket, seconds) }
-  if not saga.is_god_awake() { flourishes.draw_snores(pen, seconds) }
+  if not saga.is_god_awake() {
+    flourishes.draw_snores(pen, seconds)
+
+    // These go under the tongue, so that they can't hide a blue stretch.
+    flourishes.draw_puffs(pen, saga.world, is_still)
+  }
 
   cow.draw(pen, saga.world, seconds)
   tongue_picture.draw(pen, saga.world, seconds)
@@ -30,7 +36,10 @@ pub fn draw(pen: Pen, saga: Saga, layers: Layers, seconds: F64) {
     flourishes.draw_invitation(pen, layers.first_lick, seconds)
   }
 
-  if saga.is_god_awake() { flourishes.draw_rising(pen, rising_progress(saga), seconds) }
+  if saga.is_god_awake() {
+    flourishes.draw_rising(pen, rising_progress(saga), seconds)
+    flourishes.draw_puffs(pen, saga.world, is_still)
+  }
 }
 
 // He takes the first half of his last dusk to stand up, and the rest to be admired.

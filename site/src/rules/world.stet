@@ -18,6 +18,12 @@ pub const lick_radius = 320
 // The cow's breath takes this long to pass each bead of a stuck tongue.
 const breath_ticks_per_bead = 14
 
+// A puff of snow lasts this long.
+pub const puff_ticks = 40
+
+// Where a cell of a crumb was, and the tick on which it went.
+pub data Puff { cell: CellId, tick: Size }
+
 // What the player is asking of the tongue.
 pub type Intent = reach(Point) | pull_back
 
@@ -28,6 +34,8 @@ pub type World {
   pub readonly ticks: Size = 0,
   // The cells that the latest tick licked.
   pub readonly licked: List<CellId> = [],
+  // These are only for show. They outlast a tick, since a frame can have many.
+  pub readonly puffs: List<Puff> = [],
   // Once her tongue sticks, the cow breathes down it until it's home. This is for how long so far.
   breath_ticks: Size? = none,
   // How many ticks each stretch has spent blue and out of the mouth, since it was last warm.
@@ -109,6 +117,7 @@ pub fn World.tick(edit self, intent: Intent) {
   claim @ticks == old @ticks + 1 and @warnings == counted(old @warnings, @flesh, @tongue)
 
   @licked.clear()
+  @puffs.retain(puff => @ticks - puff.tick < puff_ticks)
   if not @flesh.is_stuck() {
     if intent is :reach(target) and not @is_breathing() {
       @reach(target)
@@ -218,7 +227,8 @@ fn World.reach(edit self, target: Point) {
   claim is_refrozen_ice_slow(@glacier, old @glacier)
 
   @licked = lick(edit @glacier, @tongue.tip())
-  shed_crumbs(edit @glacier, @licked, @tongue.tip())
+  crumbled = shed_crumbs(edit @glacier, @licked, @tongue.tip())
+  @puffs.extend(crumbled.map(cell => Puff { cell, tick: @ticks }))
   motion.reach(edit @tongue, target, @glacier)
   motion.slither(edit @tongue, @glacier, @ticks)
 }
@@ -261,14 +271,15 @@ fn lick(edit glacier: Glacier, tip: Point) -> List<CellId> {
   icy
 }
 
-// Melts the crumbs beside the cells that a lick has just cleared.
-fn shed_crumbs(edit glacier: Glacier, licked: [CellId], tip: Point) {
+// Melts the crumbs beside the cells that a lick has just cleared, and returns the cells that went.
+fn shed_crumbs(edit glacier: Glacier, licked: [CellId], tip: Point) -> List<CellId> {
   claim glacier.units() == old glacier.units()
   claim glacier.is_as_open_as(old glacier)
 
   cleared = licked.filter(id => glacier.cells[id].ice == 0)
   falling = crumbs.next_to(cleared, glacier).filter(id => can_crumble(id, glacier, tip))
   for id in falling { glacier.melt(id, capacity) }
+  falling
 }
 
 // Refrozen ice is slow even in a crumb. A tick can take its last unit, but not if the lick has just

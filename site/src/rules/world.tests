@@ -194,6 +194,11 @@ test "a block of 2 by 4 turns to water on the tick that its neck is cleared" {
   world.lick_at_mouth(1)
   expect world.icy_cells() == 1 and world.ice_at(1, 0) == 12
   expect world.glacier.cells.sum(cell => Int(cell.water)) == 9 * 12
+
+  block = [3, 4, 5, 6, 123, 124, 125, 126].map(offset => picture_corner + offset)
+  expect world.puffs.map(puff => Int(puff.cell)).sorted() == block
+  world.let_go(59)
+  expect world.puffs.is_empty()
 }
 
 test "a block of 3 by 3 hangs until a later lick clears one of its corners" {
@@ -266,7 +271,7 @@ test "a crumb's old ice goes, but its refrozen ice is never quicker than a unit 
     "....#1#",
   ])
   world.lick_at_mouth(2)
-  expect world.icy_cells() == 3
+  expect world.icy_cells() == 3 and world.puffs.size == 4
   expect (world.ice_at(5, 0), world.ice_at(4, 1), world.ice_at(6, 1)) == (1, 10, 12)
 }
 
