@@ -1,9 +1,11 @@
 import test_tabs { BrowserTab, becomes_true, css, role, wait }
-import ./helpers { color_at, hold_at, let_day_pass, open_slow_game, point_at }
+import ./helpers { color_at, hold_at, let_day_pass, open_slow_game, point_at, show_evening }
+import ./rules/carving { carved, cell_at, is_among }
 import ./rules/god { Part }
 import ./rules/player { Player }
 import ./rules/saga { Saga }
 import ./rules/terrain { Terrain }
+import ./twin { Twin }
 
 with test_tabs
 
@@ -95,6 +97,36 @@ test "three lazy days leave him asleep, and each portrait keeps its own day's ic
   // A loss earns nothing, and opens nothing.
   expect tab.count(css(".star")) == 0 and tab.stored(:local, "journey/record/1") is none
   expect not tab.is_visible("Next glacier")
+}
+
+test "a crumb in a kept game stays in its portrait and in the ice, until one of its cells is cleared" {
+  set_time_limit(5m)
+
+  // It hangs in front of his golden hair, which has little blue in it.
+  (upper, lower) = (cell_at(35, 46), cell_at(35, 47))
+  evening = carved(1, id => is_among(id, 30, 0, 40, 52) and id != upper and id != lower)
+  tab = open_slow_game()
+  show_evening(tab, evening)
+  expect tab.texts(css("figure"))[0] == "Day 1: {evening.portraits[0].percent}%"
+  expect painted(tab, 1, 19.0, 30.0).b > 170 and painted(tab, 1, -19.0, 20.0).b < 130
+  tab.close()
+
+  var twin = Twin.at_dawn_after(evening)
+  expect color_at(twin.tab, 284.0, 376.0).b > 170
+  twin.hold_at(450.0, 270.0)
+  twin.play_frames(6)
+  twin.let_go()
+  twin.play_frames(3)
+  expect color_at(twin.tab, 284.0, 376.0).b > 170
+  expect [upper, lower].all(id => twin.saga.world.glacier.cells[id].ice == 12)
+
+  // From here the tip reaches only the upper cell.
+  twin.hold_at(284.0, 342.0)
+  twin.play_frames(4)
+  twin.let_go()
+  twin.play_frames(4)
+  expect color_at(twin.tab, 284.0, 376.0).b < 130 and color_at(twin.tab, 284.0, 381.0).b < 130
+  expect [upper, lower].all(id => twin.saga.world.glacier.cells[id].ice == 0)
 }
 
 // The windows in which part of the open dialog is above or left of its edge, beyond any scrolling.

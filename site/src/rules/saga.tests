@@ -1,8 +1,10 @@
+import ./carving { carved, cell_at, is_among, opened }
 import ./designs { GlacierNumber }
 import ./flesh
 import ./glacier { Cell }
 import ./grid { Point }
 import ./player { Player, played }
+import ./snapshot { Snapshot }
 import ./terrain { Terrain }
 
 fn new_saga(number: GlacierNumber) -> Saga { Saga(Terrain(number).world()) }
@@ -128,4 +130,30 @@ test "a freeze counts on the last tick of daylight, and not on the first of dusk
 
 fn cold_air(id: grid.CellId) -> Cell {
   Cell { chill: 100, ice: if grid.center(id).y > 2600 { 12 } else { 0 } }
+}
+
+test "a crumb that hid the last three cells wakes him on the tick that it's cut loose" {
+  // The crumb is the top of his hair. It hangs from the end of a ledge that's just above him.
+  crumb = god.patches.map(patch => patch.cell).filter(id => id % grid.columns == 36)[..3].list()
+  neck = crumb[0] - grid.columns
+  row = neck / grid.columns
+  needed = (9 * god.patches.size).ceil_div(10)
+  bare = god.patches.map(patch => patch.cell).filter(id => not crumb.has(id))[..needed - 3].list()
+  var saga = opened(carved(1, id => {
+    if god.lies_behind(id) { return bare.has(id) }
+    is_among(id, 30, 0, 42, row + 5) and not is_among(id, 30, row, 36, row)
+  }))
+
+  saga.sleep()
+  expect not god.lies_behind(neck) and saga.percent_showing() == 89
+  while saga.world.glacier.is_solid(neck) {
+    expect saga.portraits.size == 1 and crumb.all(id => saga.world.glacier.cells[id].ice == 12)
+    saga.tick(:reach(Point { x: grid.center(neck).x, y: grid.center(neck).y - 315 }))
+  }
+
+  expect saga.phase is :dusk(_) and saga.is_god_awake() and saga.portraits[1].percent == 90
+  expect crumb.all(id => saga.portraits[1].glacier.cells[id].ice == 0)
+
+  while saga.phase != :night { saga.tick(:pull_back) }
+  expect saga.world.puffs.is_empty() and opened(Snapshot(1, saga)).portraits == saga.portraits
 }
