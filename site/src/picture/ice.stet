@@ -6,9 +6,10 @@ import ../rules/glacier { Cell, Glacier, capacity }
 import ../rules/grid { CellId, Vector, cell_count, columns, vector }
 import ../rules/terrain { Circle, Terrain }
 import ./camera { world_height, world_width }
+import ./cold
 import ./god_picture
 import ./outline { cell_pixels, outlines }
-import ./brush { Pen, disc, jitter, offscreen, polygons, shading, stroke, trace }
+import ./brush { Pen, disc, jitter, offscreen, polygons, shading, trace }
 
 // `cave` is what lies behind the ice, and `empty_cave` is the same once the god has left. `frost`
 // is the ice before any of it has melted.
@@ -159,8 +160,10 @@ pub fn draw_cave(pen: Pen, layers: Layers, has_sleeper: Bool = true) {
   pen.draw_image(cave, 0, 0, world_width, world_height)
 }
 
-pub fn draw(pen: Pen, glacier: Glacier, layers: Layers) {
+// A portrait leaves out the cold pockets.
+pub fn draw(pen: Pen, glacier: Glacier, layers: Layers, pockets: [Circle] = [], blue_stretches: [Vector] = []) {
   draw_water(pen, glacier)
+  for pocket in pockets { cold.draw_on_bare(pen, pocket, blue_stretches) }
   ice = shape_of(glacier, cell => cell.ice > 0)
   trace(pen, "rgb(8 16 44 / 0.25)", 9.0, ice)
   pen.save()
@@ -171,6 +174,7 @@ pub fn draw(pen: Pen, glacier: Glacier, layers: Layers) {
   pen.fill(refrozen)
   trace(pen, "rgb(226 255 250 / 0.6)", 1.5, refrozen)
   trace(pen, "rgb(255 255 255 / 0.22)", 12.0, ice)
+  for pocket in pockets { cold.draw_on_ice(pen, pocket) }
   pen.restore()
   trace(pen, "rgb(240 252 255 / 0.9)", 1.8, ice)
 }
@@ -196,29 +200,4 @@ fn add_water(pen: Pen, glacier: Glacier, id: CellId) {
   } else {
     pen.rect(at.x - half - 2.0, at.y + half - depth, cell_pixels + 4.0, depth + 2.0)
   }
-}
-
-// The cold stays where it is even when the ice has gone, so this is drawn over both. It's a dark
-// green, so that a blue stretch and its white flash stand out.
-pub fn draw_cold_pocket(pen: Pen, pocket: Circle, seconds: F64) {
-  pen.save()
-  pen.translate(pocket.middle.x, pocket.middle.y)
-  haze = pen.create_radial_gradient(0, 0, pocket.radius * 0.4, 0, 0, pocket.radius)
-  haze.add_color_stop(0, "rgb(0 56 22 / 0.66)")
-  haze.add_color_stop(0.5, "rgb(0 76 40 / 0.42)")
-  haze.add_color_stop(1, "rgb(0 110 70 / 0)")
-  pen.fill_style = haze
-  pen.fill_rect(-pocket.radius, -pocket.radius, 2.0 * pocket.radius, 2.0 * pocket.radius)
-  pen.rotate(seconds * 0.15 + pocket.radius)
-  for _ in 0..6 {
-    stroke(
-      pen,
-      "rgb(226 255 232 / 0.7)",
-      1.5,
-      "M0 3V30 M-7 19L0 12L7 19 M-4 26L0 22L4 26 M24 42h0.1",
-    )
-    pen.rotate(tau / 6.0)
-  }
-
-  pen.restore()
 }

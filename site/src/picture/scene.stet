@@ -3,6 +3,7 @@ import browser
 import ../rules/saga { Saga, day_ticks, waking_ticks }
 import ./camera { Camera }
 import ./tongue_picture
+import ./cold
 import ./cow
 import ./sky
 import ./flourishes
@@ -19,8 +20,9 @@ pub fn draw(pen: Pen, saga: Saga, layers: Layers, clock: F64, is_still: Bool) {
 
   sky.draw(pen, camera, 1.0 - F64(saga.daylight_ticks_left()) / F64(day_ticks), seconds)
   ice.draw_cave(pen, layers, has_sleeper: not saga.is_god_awake())
-  ice.draw(pen, saga.world.glacier, layers)
-  for pocket in layers.cold_pockets { ice.draw_cold_pocket(pen, pocket, seconds) }
+  blue_stretches = tongue_picture.blue_stretches(saga.world)
+  ice.draw(pen, saga.world.glacier, layers, pockets: layers.cold_pockets, blue_stretches: blue_stretches)
+  for pocket in layers.cold_pockets { cold.draw_snowflake(pen, pocket, seconds) }
   if not saga.is_god_awake() {
     flourishes.draw_snores(pen, seconds)
 

@@ -4,6 +4,7 @@ import ../rules/designs { GlacierNumber }
 import ../rules/glacier { Glacier }
 import ./brush { Pen }
 import ./camera { world_height, world_width }
+import ./cold
 import ./ice { Layers }
 
 const scale = 0.5
@@ -19,6 +20,6 @@ pub fn draw(pen: Pen, number: GlacierNumber, untouched: Glacier) {
   pen.scale(scale, scale)
   pen.translate(0, -top)
   ice.draw_cave(pen, layers)
-  ice.draw(pen, untouched, layers)
-  for pocket in layers.cold_pockets { ice.draw_cold_pocket(pen, pocket, 0.0) }
+  ice.draw(pen, untouched, layers, pockets: layers.cold_pockets)
+  for pocket in layers.cold_pockets { cold.draw_snowflake(pen, pocket, 0.0) }
 }

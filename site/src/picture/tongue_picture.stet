@@ -45,6 +45,16 @@ fn stretches(world: World) -> List<Stretch> {
   found
 }
 
+// Where each stretch is that has begun to turn blue.
+pub fn blue_stretches(world: World) -> List<Vector> {
+  var found = List<Vector>()
+  for stretch, place in world.tongue.beads.reversed() {
+    if world.flesh.temperatures[stretch] < paling_point { found.push(place.pixels()) }
+  }
+
+  found
+}
+
 pub fn draw(pen: Pen, world: World, seconds: F64) {
   if world.tongue.is_home() { return }
   all = stretches(world)

@@ -70,12 +70,11 @@ test "a blue stretch stands out against the cold pocket that it lies in" with te
   twin.hold_at(heart.x, heart.y)
   while twin.saga.world.flesh.temperatures[0] > blue_point { twin.play_frames(1) }
   warning = drawn(twin, 0)
-  twin.let_go()
-  twin.play_frames(4)
 
-  // This ring takes in the tunnel, the god and the ice.
+  // This ring takes in the meltwater, the god and the ice. It has a gap where the tongue comes in.
   for step in 0..8 {
-    at = heart + vector(F64(step).cos(), F64(step).sin()) * 38.0
+    angle = 0.6 * F64(step) - 1.6
+    at = heart + vector(angle.cos(), angle.sin()) * 38.0
     ground = color_at(twin.tab, at.x, at.y)
     expect is_blue(warning) and warning.b > ground.b + 120 and ground.b < ground.g + 10
   }
