@@ -161,7 +161,13 @@ pub fn draw_cave(pen: Pen, layers: Layers, has_sleeper: Bool = true) {
 }
 
 // A portrait leaves out the cold pockets.
-pub fn draw(pen: Pen, glacier: Glacier, layers: Layers, pockets: [Circle] = [], blue_stretches: [Vector] = []) {
+pub fn draw(
+  pen: Pen,
+  glacier: Glacier,
+  layers: Layers,
+  pockets: [Circle] = [],
+  blue_stretches: [Vector] = [],
+) {
   draw_water(pen, glacier)
   for pocket in pockets { cold.draw_on_bare(pen, pocket, blue_stretches) }
   ice = shape_of(glacier, cell => cell.ice > 0)

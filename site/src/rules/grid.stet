@@ -51,24 +51,55 @@ pub fn center(id: CellId) -> Point {
 
 // The cells whose centers are in a circle.
 pub fn cells_within(radius: Int, middle: Point) -> List<CellId> {
+  require radius >= 0
   claim every id in result { center(id).is_within(radius, middle) }
+
+  claim every id in 0..cell_count {
+    if center(id).is_within(radius, middle) { result.has(id) }
+  }
 
   // None is listed twice.
   claim every j in 0..result.size {
     every i in 0..j { result[i] < result[j] }
   }
 
+  prove every id in 0..cell_count {
+    if center(id).is_within(radius, middle) {
+      (center(id).x - middle.x).abs() <= radius and (center(id).y - middle.y).abs() <= radius
+    }
+  } by {
+    circle_is_in_square(center(id), radius, middle)
+  }
+
   var found = List<CellId>()
   for row in max(middle.y - radius, 0) / cell_size
       ..=min(middle.y + radius, height - 1) / cell_size {
+    invariant has_circle_before(row * columns, found, radius, middle)
+
     for column in max(middle.x - radius, 0) / cell_size
         ..=min(middle.x + radius, width - 1) / cell_size {
+      invariant has_circle_before(row * columns + column, found, radius, middle)
+
       id = row * columns + column
       if center(id).is_within(radius, middle) { found.push(id) }
     }
   }
 
   found
+}
+
+// Whether `found` has all of a circle's cells that come before `end`, and no later ones.
+spec fn has_circle_before(end: Int, found: [CellId], radius: Int, middle: Point) -> Bool {
+  (every id in found { id < end }) and every id in 0..cell_count {
+    if id < end and center(id).is_within(radius, middle) { found.has(id) }
+  }
+}
+
+proof fn circle_is_in_square(point: Point, radius: Int, middle: Point) {
+  require radius >= 0
+  claim if point.is_within(radius, middle) {
+    (point.x - middle.x).abs() <= radius and (point.y - middle.y).abs() <= radius
+  }
 }
 
 // The cell that's so many columns across and rows down from another, if the world has one there.
@@ -83,6 +114,8 @@ pub spec fn share_a_side(a: CellId, b: CellId) -> Bool {
 
 // The cells that share a side with a cell.
 pub fn cells_beside(id: CellId) -> List<CellId> {
+  claim every other in 0..cell_count { result.has(other) == share_a_side(id, other) }
+
   var found = List<CellId>()
   if id >= columns { found.push(id - columns) }
   if id % columns > 0 { found.push(id - 1) }

@@ -166,17 +166,13 @@ spec fn has_shed_only_crumbs(tip: Point, after: Glacier, before: Glacier) -> Boo
 
 // Whether a lick leaves a cell in a crumb that shares a side with a cell which it has cleared.
 spec fn is_cut_loose(id: CellId, tip: Point, before: Glacier) -> Bool {
-  any piece: List<CellId> {
-    piece.has(id) and crumbs.is_crumb(piece, once_licked(before, tip)) and any own in piece {
-      any other in 0..cell_count {
-        grid.share_a_side(own, other) and is_cleared(other, tip, before)
-      }
-    }
-  }
+  crumbs.is_in_crumb_by(cleared_by_lick(before, tip), id, once_licked(before, tip))
 }
 
-spec fn is_cleared(id: CellId, tip: Point, before: Glacier) -> Bool {
-  before.cells[id].ice > 0 and once_licked(before, tip)[id].ice == 0
+spec fn cleared_by_lick(before: Glacier, tip: Point) -> List<CellId> {
+  range_list(0, cell_count)
+    .filter(id => before.cells[id].ice > 0 and once_licked(before, tip)[id].ice == 0)
+    .map(id => CellId(id))
 }
 
 // The cells as a lick leaves them, before any crumb has gone.
@@ -226,8 +222,29 @@ fn World.reach(edit self, target: Point) {
   claim has_shed_only_crumbs(old @tongue.tip(), @glacier, old @glacier)
   claim is_refrozen_ice_slow(@glacier, old @glacier)
 
+  // All the old ice of each crumb that the lick cuts loose is gone at once.
+  claim every id in 0..cell_count {
+    if is_cut_loose(id, old @tongue.tip(), old @glacier)
+        and not (old @glacier.cells)[id].has_refrozen {
+      @glacier.cells[id].ice == 0
+    }
+  }
+
+  // No other ice goes any faster than the lick melts it.
+  claim every id in 0..cell_count {
+    is_cut_loose(id, old @tongue.tip(), old @glacier)
+      or @glacier.cells[id] == once_licked(old @glacier, old @tongue.tip())[id]
+  }
+
   @licked = lick(edit @glacier, @tongue.tip())
-  crumbled = shed_crumbs(edit @glacier, @licked, @tongue.tip())
+  cleared = @licked.filter(id => @glacier.cells[id].ice == 0)
+  proof crumbs.order_is_no_matter(
+    cleared,
+    cleared_by_lick(old @glacier, @tongue.tip()),
+    @glacier.cells,
+  )
+  prove identical(@glacier.cells, once_licked(old @glacier, @tongue.tip()))
+  crumbled = shed_crumbs(edit @glacier, cleared, @tongue.tip())
   @puffs.extend(crumbled.map(cell => Puff { cell, tick: @ticks }))
   motion.reach(edit @tongue, target, @glacier)
   motion.slither(edit @tongue, @glacier, @ticks)
@@ -254,6 +271,12 @@ fn lick(edit glacier: Glacier, tip: Point) -> List<CellId> {
   claim glacier.units() == old glacier.units()
   claim glacier.is_as_open_as(old glacier)
   claim has_melted_only_near(tip, glacier, old glacier)
+  claim glacier.cells == once_licked(old glacier, tip)
+  claim every id in 0..cell_count {
+    result.has(id)
+      == (grid.center(id).is_within(lick_radius, tip) and (old glacier.cells)[id].ice > 0)
+  }
+
   claim is_refrozen_ice_slow(glacier, old glacier)
   claim every id in result {
     if (old glacier.cells)[id].ground == :plain {
@@ -264,21 +287,43 @@ fn lick(edit glacier: Glacier, tip: Point) -> List<CellId> {
   icy = grid.cells_within(lick_radius, tip).filter(id => glacier.cells[id].ice > 0)
   for done, id in icy {
     invariant every i in done..icy.size { glacier.cells[icy[i]] == (old glacier.cells)[icy[i]] }
+    invariant every i in 0..done {
+      glacier.cells[icy[i]] == once_licked(old glacier, tip)[icy[i]]
+    }
+
+    invariant every other in 0..cell_count {
+      icy.has(other) or glacier.cells[other] == (old glacier.cells)[other]
+    }
 
     glacier.melt(id, melting_rate(glacier.cells[id]))
   }
 
+  prove every id in 0..cell_count { glacier.cells[id] == once_licked(old glacier, tip)[id] }
   icy
 }
 
 // Melts the crumbs beside the cells that a lick has just cleared, and returns the cells that went.
-fn shed_crumbs(edit glacier: Glacier, licked: [CellId], tip: Point) -> List<CellId> {
+fn shed_crumbs(edit glacier: Glacier, cleared: [CellId], tip: Point) -> List<CellId> {
   claim glacier.units() == old glacier.units()
   claim glacier.is_as_open_as(old glacier)
+  claim every id in 0..cell_count {
+    if crumbs.is_in_crumb_by(cleared, id, old glacier.cells) and can_crumble(id, old glacier, tip) {
+      glacier.cells[id].ice == 0
+    } else {
+      glacier.cells[id] == (old glacier.cells)[id]
+    }
+  }
 
-  cleared = licked.filter(id => glacier.cells[id].ice == 0)
   falling = crumbs.next_to(cleared, glacier).filter(id => can_crumble(id, glacier, tip))
-  for id in falling { glacier.melt(id, capacity) }
+  for done, id in falling {
+    invariant every i in 0..done { glacier.cells[falling[i]].ice == 0 }
+    invariant every other in 0..cell_count {
+      falling.has(other) or glacier.cells[other] == (old glacier.cells)[other]
+    }
+
+    glacier.melt(id, capacity)
+  }
+
   falling
 }
 
