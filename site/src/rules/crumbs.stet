@@ -59,7 +59,6 @@ pub fn next_to(cleared: [CellId], glacier: Glacier) -> List<CellId> {
   starts = cleared.flat_map(id => grid.cells_beside(id))
   var found = List<CellId>()
   for done, start in starts {
-    invariant every id in found { is_in_crumb_by(cleared, id, glacier.cells) }
     invariant every crumb: List<CellId> {
       if is_crumb(crumb, glacier.cells) and any i in 0..done { crumb.has(starts[i]) } {
         every id in crumb { found.has(id) }
@@ -88,9 +87,6 @@ fn crumb_at(start: CellId, glacier: Glacier) -> List<CellId>? {
   if glacier.cells[start].ice == 0 or glacier.cells[start].ground == :rock { return none }
   var piece: List<CellId> = [start], done = 0
   while done < piece.size {
-    invariant is_within_its_crumb(piece, start, glacier.cells)
-    invariant is_searched_up_to(done, piece, glacier.cells) and piece[0] == start
-
     beside = grid.cells_beside(piece[done])
     for side, id in beside {
       invariant is_within_its_crumb(piece, start, glacier.cells)

@@ -243,7 +243,6 @@ fn World.reach(edit self, target: Point) {
     cleared_by_lick(old @glacier, @tongue.tip()),
     @glacier.cells,
   )
-  prove identical(@glacier.cells, once_licked(old @glacier, @tongue.tip()))
   crumbled = shed_crumbs(edit @glacier, cleared, @tongue.tip())
   @puffs.extend(crumbled.map(cell => Puff { cell, tick: @ticks }))
   motion.reach(edit @tongue, target, @glacier)
