@@ -230,7 +230,7 @@ fn World.reach(edit self, target: Point) {
     }
   }
 
-  // No other ice goes any faster than the lick melts it.
+  // Every other cell is just as the lick left it.
   claim every id in 0..cell_count {
     is_cut_loose(id, old @tongue.tip(), old @glacier)
       or @glacier.cells[id] == once_licked(old @glacier, old @tongue.tip())[id]
