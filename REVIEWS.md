@@ -26,3 +26,43 @@
 - **A double click starts the clock.** The second press on "Begin day 2", "Next glacier", "Try this one again" or the agreeing "Start over" usually lands on the picture, and begins the day. Three seconds later the time had gone up by 3.1 s with nothing held. That counts against par, and a first dawn's name and news are gone before they can be read.
 - **The map can lose an evening without asking, once another tab has dropped it.** Open the same win in two tabs, and press "Try this one again" in one. The other still shows the portraits, but after a visit to another glacier it comes back to a first dawn. That follows the rules for tabs, but README.md also says that leaving by the map loses only an unfinished day.
 - **Ignoring blue can win glacier 7.** README.md has that tested by just two routes. The scripted player, with a few random detours, won there on day 3 with five freezes. That was one of 6 such games on the last three glaciers, and 60 more with only the drains moved all lost.
+
+## 2027-01-08, at 91be221
+
+This looked where the review above didn't. The code is the same, so that review's two bugs are still open.
+
+### What was tried
+
+- **Steering:** 6,000 random scribbles that ended on a held pointer, and 3,000 runs of arrows. The tip never stalled short of the pointer, unless it met rock or froze. Eight runs of arrows stopped, each after curling back on itself. A scripted player with only the arrows won eight of the nine glaciers, and reached 84% on glacier 8.
+- **The glaciers:** none starts with a crumb, and holding where each first dawn says to takes the tip there.
+- **Old and damaged storage:** the page with 9,999 glaciers (0b3ce7e) was built and played, and what it stored opened as README.md says. Six kinds of damaged text under the storage keys each left a fresh, working game.
+- **The page, in Chromium:** 30, 144 and 240 frames a second, turning a phone during a lick, 40 trips through the map, other buttons and keyboards, short windows, large text, high contrast, and a restart of the browser's graphics.
+
+### Bugs, worst first
+
+**1. If the browser's graphics restart, the god and the ice vanish, and the saved picture has no god in it.** A browser does that after a graphics driver resets, for example. No kept game is lost, and a reload brings the picture back.
+- Input: start Chromium with GPU canvases (`--enable-gpu --use-gl=angle --use-angle=swiftshader --enable-unsafe-swiftshader --ignore-gpu-blocklist --enable-gpu-rasterization`). Open a third evening on glacier 1, and send the DevTools command `Browser.crashGpuProcess`. Wait ten seconds, press "Save the portraits", and then "Try this one again".
+- Right: the same portraits as before, on the page and in the file, and then a whole glacier. SPEC.md says "Each day ends with a portrait of how much of the god is showing".
+- Seen: the evening's three portraits go blank. The file is saved with no warning, and its frames hold only outlines, water and refrozen ice. "Try this one again" then drops the game that the right picture could have been made from. The new game draws the sky and the cow, but no god, no salt and only the outline of the ice. A restart at a first dawn does the same.
+
+**2. The advice flickers between two sentences, too fast to read.** It happens in ordinary play.
+- Input: on glacier 1, drag the held pointer round (300, 420), (500, 420), (500, 500), (330, 480), (400, 440) and (650, 470) in the world's pixels, at two seconds a leg. Let go at blue, and press again at 36 °C. Watch the line below the picture for the first day.
+- Right: a sentence stays long enough to be read, since it's there to tell the player what to do.
+- Seen: it changed 90 times in 38 seconds. About 21 seconds in, it went between "Meltwater has refrozen against her tongue…" and "Follow the salt…" 15 times in one second, some for a single frame. Two of three other routes did the same, one with "A cold pocket is draining her warmth." By the rules' own ticks, the nine scripted wins peak at 4 to 19 changes in a second. The line is also a screen reader's status, though none was tried.
+
+**3. On a phone on its side, the help opens scrolled past its start.** This is like bug 2 above, but in another dialog, and on full-size phones too.
+- Input: with a touch screen at 844 by 390, 667 by 375 or 320 by 568, tap "Pause and help".
+- Right: it opens at "How to play", with the paragraph that gives the goal.
+- Seen: it opens scrolled down by 144, 159 and 178 pixels, which is as far as it goes, with the heading out of sight. Scrolling up brings it back. At 360 by 640 and 390 by 844 it opens at the top.
+
+**4. On the smallest phone on its side, the advice and the par are printed over each other.**
+- Input: with a touch screen at 568 by 320, open the first dawn of glacier 9.
+- Right: both can be read. README.md says that each first dawn gives "a line on what's new".
+- Seen: the line's last words, "the cold.", lie under the gauges' "Par 110 s". At 667 by 300 they just clear each other.
+
+### For the owner to decide
+
+- **Letting go at blue isn't always enough.** A scripted player that let go on the very tick that a stretch reached 12 °C still froze eight times, in three of its six games on glacier 5, and never on the other glaciers. With 0.3 s to react, it froze in 8 of 54 games, on five glaciers. No rule promises otherwise, but it costs a star, and the advice then says "Next time, let go when it turns blue."
+- **In high contrast, the dialogs are see-through.** With forced colors, "Start this glacier over?" is mixed in with the help's text behind it, and the legend's four swatches are empty circles. The words can still be read.
+- **The keys don't always work.** M does nothing in the pause or on an evening, where the Sound button can't be reached either. With a Russian layout, the P key doesn't pause.
+- **Letting go of the left button is missed while the right one is down.** She licks on until both are up.
