@@ -1,9 +1,13 @@
 import test_tabs { BrowserTab, becomes_true, css, role, wait }
-import ./helpers { color_at, hold_at, let_day_pass, open_slow_game, point_at, show_evening }
+import ./helpers {
+  color_at, hold_at, is_in_view, let_day_pass, open_phone, open_slow_game, point_at, show_evening,
+  wake_him,
+}
 import ./rules/carving { carved, cell_at, is_among }
 import ./rules/god { Part }
-import ./rules/player { Player }
+import ./rules/player { Player, nearly_free }
 import ./rules/saga { Saga }
+import ./rules/snapshot { Snapshot }
 import ./rules/terrain { Terrain }
 import ./twin { Twin }
 
@@ -155,4 +159,18 @@ test "the help and each evening can be read from the top, on any phone" {
     let_day_pass(tab)
     expect windows_that_cut_dialog(tab) == []
   }
+}
+
+test "on the smallest phone, a win opens with its portraits, headline and main button in view" {
+  set_time_limit(5m)
+  tab = open_phone()
+  show_evening(tab, Snapshot(1, nearly_free()))
+  wake_him(tab, 300)
+  wait(1s)
+  for target in [".portraits canvas", "h2", "button.primary"] {
+    expect is_in_view(tab, css(target))
+  }
+
+  tab.press("enter")
+  expect tab.has_text(css(".welcome"), "Glacier 2:")
 }
