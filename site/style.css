@@ -116,7 +116,13 @@ main > footer {
 
 dialog { border: 1px solid #e9b44c55; background: linear-gradient(#1b1c48, #101230); }
 dialog h2 { font: 2.1rem / 1.1 var(--font-heading); }
-dialog.pause .row { margin-top: 1.25rem; }
+
+/* The browser scrolls to the focus, so a dialog opens at its start only if its main button is already in view. */
+dialog.pause, .account { display: flex; flex-wrap: wrap; gap: 0.9rem 0.5rem; }
+:is(dialog.pause, .account) > * { margin: 0; }
+:is(dialog.pause, .account) > :not(button) { width: 100%; }
+:is(dialog.pause, .account) > .primary { position: sticky; bottom: 0; }
+
 dialog.pause li + li { margin-top: 0.5em; }
 dialog.pause b { color: var(--gold); }
 
@@ -135,8 +141,7 @@ dialog.evening {
 .portraits figcaption { margin-top: 0.4rem; color: var(--gold); font: 1.1rem var(--font-heading); }
 .unpainted div { border: 2px dashed #b4bde044; border-radius: 50% 50% 0 0 / 25% 25% 0 0; }
 .unpainted figcaption { color: var(--mist); }
-.account { display: grid; gap: 0.9rem; width: 22rem; max-width: 100%; }
-.account > * { margin: 0; }
+.account { width: 22rem; min-width: 0; max-width: 100%; }
 .account small { margin-bottom: -0.7rem; color: var(--mist); }
 .parts { display: grid; grid-template-columns: repeat(5, 1fr); gap: 0.6rem; padding-bottom: 0.6rem; }
 .parts dd { font-size: 1rem; }
@@ -185,6 +190,10 @@ dialog.map { width: 58rem; max-width: 96vw; max-height: 96dvh; padding: clamp(0.
 @media (max-width: 600px), (max-height: 560px) {
   .place { grid-template: "picture name name" "picture times times" "picture stars state" / 6rem auto minmax(0, 1fr); }
   .place .stars { justify-self: start; }
+
+  /* The main button is a bar, and the words that scroll under it fade out. */
+  :is(dialog.pause, .account) > .primary { width: 100%; box-shadow: 0 0.6rem 0.5rem 1rem #101230; }
+  :is(dialog.pause, .account) > .primary ~ button { position: relative; }
 }
 
 /* A tall window has room for everything to stand clear of the picture. */
@@ -230,6 +239,8 @@ dialog.map { width: 58rem; max-width: 96vw; max-height: 96dvh; padding: clamp(0.
   .gauge dd { font-size: 0.9rem; }
   header .tally { display: block; font-size: 0.8rem; line-height: 1.2; }
   .water-count { display: none; }
+  dialog.evening { gap: 1rem; }
+  .parts { gap: 0.3rem; }
   .account { gap: 0.5rem; }
   .account small { margin: 0; }
 }

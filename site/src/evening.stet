@@ -35,16 +35,14 @@ pub view Evening(latest: Portrait) {
           <Gauge kind="showing" label={part.name} reading="{percent}%" percent={percent}/>
         }
       </dl>
-      <div class="row">
-        if game.saga.is_over() {
-          <LastChoices/>
-        } else {
-          <button class="primary" autofocus on.click={game.begin_next_day()}>
-            "Begin day {latest.day + 1}"
-          </button>
-          <MapButton/>
-        }
-      </div>
+      if game.saga.is_over() {
+        <LastChoices/>
+      } else {
+        <button class="primary" autofocus on.click={game.begin_next_day()}>
+          "Begin day {latest.day + 1}"
+        </button>
+        <MapButton/>
+      }
     </div>
   </dialog.AlertDialog>
 }

@@ -25,10 +25,8 @@ pub view Pause() {
         <b>"Earn stars"</b>" by waking him, by never freezing fast, and by a time at or under par."
       </li>
     </ul>
-    <div class="row">
-      <button class="primary" autofocus on.click={game.resume()}>"Keep licking"</button>
-      <button on.click={await game.ask_to_start_over()}>"Start over"</button>
-      <MapButton/>
-    </div>
+    <button class="primary" autofocus on.click={game.resume()}>"Keep licking"</button>
+    <button on.click={await game.ask_to_start_over()}>"Start over"</button>
+    <MapButton/>
   </dialog.Dialog>
 }
