@@ -1,0 +1,68 @@
+import test_tabs { BrowserTab, css, wait }
+import ./helpers { open_slow_game, point_at }
+import ./rules/grid { Vector, vector }
+
+with test_tabs
+
+const blue = "It's turning blue. Let go!"
+const frozen = "Frozen fast! She has to breathe it free, and the day runs on."
+
+// What the page showed in one frame.
+data Frame { sentence: Text, degrees: Int, tenths: Int }
+
+fn read_frame(tab: BrowserTab) -> Frame {
+  [degrees, tenths, sentence] = tab.texts(css(".warmth dd, .tally div:first-child dd, .advice"))
+    else panic("the page shows those three")
+  Frame { sentence, degrees: number_in(degrees), tenths: number_in(tenths.replace(".", "")) }
+}
+
+fn number_in(reading: Str) -> Int { reading.cut(' ').0.to_int() else panic("it's a number") }
+
+// Drags the held pointer round the corners, at two seconds a leg and five frames a second. It lets
+// go at `lets_go_at` °C, and presses again at 36 °C.
+fn drag_round(corners: [Vector], seconds: Int, lets_go_at: Int = 12) -> List<Frame> {
+  tab = open_slow_game()
+
+  // There are many frames to paint.
+  tab.resize(400, 300)
+  tab.set_frame_rate(5)
+  wait(1s)
+  var frames = List<Frame>(), is_down = false
+  for i in 0..5 * seconds {
+    (from, to) = (corners[i / 10 % corners.size], corners[(i / 10 + 1) % corners.size])
+    at = from + (to - from) * (F64(i % 10) / 10.0)
+    point_at(tab, at.x, at.y)
+    degrees = frames.last()?.degrees else 38
+    should_hold = if is_down { degrees > lets_go_at } else { degrees >= 36 }
+    if should_hold and not is_down { tab.pointer_down() }
+    if is_down and not should_hold { tab.pointer_up() }
+    is_down = should_hold
+    wait(200ms)
+    frames.push(read_frame(tab))
+  }
+
+  tab.close()
+  frames
+}
+
+// The frames in which a sentence that could have waited replaced one of under a second.
+fn hasty_frames(frames: [Frame]) -> List<Frame> {
+  var hasty = List<Frame>(), first = copy frames[0]
+  for frame in frames {
+    if frame.sentence == first.sentence { continue }
+    is_urgent = [blue, frozen, "The sun has set."].has(frame.sentence)
+    if frame.tenths - first.tenths < 10 and not is_urgent { hasty.push(frame) }
+    first = frame
+  }
+
+  hasty
+}
+
+test "through an ordinary day, each sentence of advice stays for a second" {
+  set_time_limit(10m)
+  corners = [(300, 420), (500, 420), (500, 500), (330, 480), (400, 440), (650, 470)]
+  frames = drag_round(corners.map(((x, y)) => vector(F64(x), F64(y))), 41)
+  expect hasty_frames(frames) == []
+  expect Set.of(frames.map(frame => frame.sentence)).size >= 5
+  expect frames.last()?.sentence == "The sun has set."
+}
