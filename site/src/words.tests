@@ -1,3 +1,4 @@
+import random
 import test_tabs { BrowserTab, css, wait }
 import ./helpers { open_slow_game, point_at }
 import ./rules/grid { Vector, vector }
@@ -65,4 +66,22 @@ test "through an ordinary day, each sentence of advice stays for a second" {
   expect hasty_frames(frames) == []
   expect Set.of(frames.map(frame => frame.sentence)).size >= 5
   expect frames.last()?.sentence == "The sun has set."
+}
+
+test "on any route a sentence stays for a second, but neither warning is a frame late" {
+  set_time_limit(10m)
+  var rng = random.new(7), seen = Set<Text>()
+  for lets_go_at in [-1, 5, 20] {
+    corners = List.filled_by(6, _ => vector(F64(rng.between(200, 750)), F64(rng.between(300, 650))))
+    frames = drag_round(corners, 14, lets_go_at: lets_go_at)
+    expect hasty_frames(frames) == []
+    for i in 1..frames.size {
+      (before, now) = (frames[i - 1], frames[i])
+      if now.degrees <= 12 < before.degrees { expect now.sentence == blue }
+      if now.degrees == 0 { expect now.sentence == frozen }
+      seen.add(now.sentence)
+    }
+  }
+
+  expect seen.has(blue) and seen.has(frozen) and seen.size >= 6
 }
