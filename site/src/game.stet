@@ -4,6 +4,7 @@ import ./controls
 import ./kept_game
 import ./picture/ice { Layers }
 import ./progress
+import ./rules/advice { Advice }
 import ./rules/designs { GlacierNumber }
 import ./rules/pace { Pace }
 import ./rules/record
@@ -17,6 +18,7 @@ pub var glacier_number: GlacierNumber = progress.last_entered()
 var first_dawn = Saga(Terrain(@glacier_number).world())
 pub var saga = kept_game.open(@glacier_number, @first_dawn.world.glacier) else @first_dawn
 pub var layers = Layers(@glacier_number, @first_dawn.world.glacier)
+pub var advice = Advice()
 pub var is_paused = false
 var pace = Pace()
 
@@ -31,6 +33,7 @@ pub fn advance(seconds: F64) {
 
   if @is_paused { return }
   for _ in 0..@pace.ticks_for(seconds) { @saga.tick(controls.intent(@saga.world.tongue.tip())) }
+  @advice.follow(@saga)
 }
 
 task keep_each_evening {
@@ -106,6 +109,7 @@ fn play(take chosen: Saga) {
   controls.let_go()
   resume()
   @saga = chosen
+  @advice = Advice()
 }
 
 pub fn pause() {

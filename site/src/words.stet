@@ -1,11 +1,9 @@
 // What the page says about the state of the game.
+import ./rules/advice { Hint }
 import ./rules/designs { GlacierNumber, design }
-import ./rules/flesh { blue_point }
-import ./rules/heat
 import ./rules/journey { Journey, most_stars }
 import ./rules/record { Record, Star }
 import ./rules/saga { Day, Freezes, Portrait, Saga, last_day, waking_percent }
-import ./rules/world { World }
 
 pub table day_name(day: Day) -> Str {
   1    => "The first day"
@@ -13,36 +11,23 @@ pub table day_name(day: Day) -> Str {
   else => "The third day"
 }
 
-pub fn advice(number: GlacierNumber, saga: Saga) -> Str {
+pub fn advice(number: GlacierNumber, saga: Saga, hint: Hint) -> Str {
   match saga.phase {
     :dawn if saga.day == 1 => design(number).news
     :dawn => "Any pools have frozen in the night. The day begins with her first lick."
-    :daylight(_) => advice_on_licking(saga.world)
+    :daylight(_) => advice_on_licking(hint)
     :dusk(_) | :night => if saga.is_god_awake() { "He wakes!" } else { "The sun has set." }
   }
 }
 
-fn advice_on_licking(world: World) -> Str {
-  beads = world.tongue.beads
-  if world.flesh.is_stuck() {
-    return "Frozen fast! She has to breathe it free, and the day runs on."
-  }
-
-  if world.is_breathing() { return "Free again. Next time, let go when it turns blue." }
-  if world.tongue.is_home() {
-    return "Her mouth warms her tongue. Press and hold to lick again."
-  }
-
-  if world.flesh.coldest() <= blue_point { return "It's turning blue. Let go!" }
-  if beads.any(place => heat.is_gripped(place, world.glacier)) {
-    return "Meltwater has refrozen against her tongue. It will be slow coming home."
-  }
-
-  if beads.any(place => world.glacier.cells[place.cell()].chill > 30) {
-    return "A cold pocket is draining her warmth."
-  }
-
-  "Follow the salt, and lick a drain down to a hollow for the meltwater."
+table advice_on_licking(hint: Hint) -> Str {
+  :frozen      => "Frozen fast! She has to breathe it free, and the day runs on."
+  :freed       => "Free again. Next time, let go when it turns blue."
+  :home        => "Her mouth warms her tongue. Press and hold to lick again."
+  :blue        => "It's turning blue. Let go!"
+  :gripped     => "Meltwater has refrozen against her tongue. It will be slow coming home."
+  :cold_pocket => "A cold pocket is draining her warmth."
+  :salt        => "Follow the salt, and lick a drain down to a hollow for the meltwater."
 }
 
 pub fn verdict(portrait: Portrait) -> Text {

@@ -1,7 +1,9 @@
 import random
-import test_tabs { BrowserTab, css, wait }
-import ./helpers { open_slow_game, point_at }
+import test_tabs { BrowserTab, becomes_true, css, wait }
+import ./helpers { agree_to_start_over, hold_at, open_slow_game, point_at, show_evening }
 import ./rules/grid { Vector, vector }
+import ./rules/player { nearly_free }
+import ./rules/snapshot { Snapshot }
 
 with test_tabs
 
@@ -84,4 +86,35 @@ test "on any route a sentence stays for a second, but neither warning is a frame
   }
 
   expect seen.has(blue) and seen.has(frozen) and seen.size >= 6
+}
+
+test "the first lick, a new game and his waking each change the advice at once, and a pause doesn't" {
+  set_time_limit(5m)
+  tab = open_slow_game()
+  news = read_frame(tab).sentence
+  for _ in 0..2 {
+    hold_at(tab, 500.0, 200.0)
+    wait(250ms)
+    tab.pointer_up()
+    expect read_frame(tab).sentence.starts_with("Follow the salt")
+    tab.press("p")
+    wait(2s)
+    tab.press("escape")
+    wait(750ms)
+    expect read_frame(tab).sentence.starts_with("Follow the salt")
+    wait(250ms)
+    expect read_frame(tab).sentence.starts_with("Her mouth warms")
+    tab.press("p")
+    tab.click("Start over")
+    agree_to_start_over(tab)
+    expect read_frame(tab).sentence == news
+    wait(1s)
+  }
+
+  show_evening(tab, Snapshot(1, nearly_free()))
+  tab.click("Begin day 2")
+  expect read_frame(tab).sentence.starts_with("Any pools have frozen")
+  hold_at(tab, 700.0, 550.0)
+  expect becomes_true(5s, () => tab.texts(css("header .showing dd")) == ["90%"])
+  expect read_frame(tab).sentence == "He wakes!"
 }
