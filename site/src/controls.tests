@@ -1,5 +1,11 @@
 import test_tabs { BrowserTab, css, role, wait }
-import ./helpers { color_at, hold_at, is_pink, on_screen, open_game, point_at, stage }
+import ./helpers {
+  color_at, hold_at, is_pink, on_screen, open_game, open_slow_game, point_at, show_evening, stage,
+  tally,
+}
+import ./rules/designs { design }
+import ./rules/player { nearly_free, woken_after }
+import ./rules/snapshot { Snapshot }
 
 with test_tabs
 
@@ -102,4 +108,33 @@ test "on a phone a second finger doesn't take the tongue, and an interrupted tou
   tab.cancel_touch()
   wait(1s)
   expect not is_pink(color_at(tab, 600.0, 200.0))
+}
+
+// The second press comes 150 ms after the first, on whatever is there by then.
+fn press_twice(tab: BrowserTab, target: Str, is_by_finger: Bool) {
+  button = tab.bounding_box(target)
+  (x, y) = (button.x + button.width / 2.0, button.y + button.height / 2.0)
+  tab.set_frame_rate(20)
+  if is_by_finger { tab.tap(target) } else { tab.click(target) }
+  wait(150ms)
+  if is_by_finger { tab.finger_down(css("main"), x, y) } else { tab.pointer_down() }
+  wait(100ms)
+  if is_by_finger { tab.finger_up() } else { tab.pointer_up() }
+  tab.set_frame_rate(4)
+  wait(3s)
+}
+
+test "a double click or tap on the button that brings a dawn doesn't begin the day" {
+  set_time_limit(5m)
+  tab = open_slow_game()
+  for is_by_finger in [false, true] {
+    show_evening(tab, Snapshot(1, nearly_free()))
+    press_twice(tab, "Begin day 2", is_by_finger)
+    expect tally(tab, "header")[0] == "40.0 s" and tab.has_text(role(:status), "first lick")
+  }
+
+  show_evening(tab, Snapshot(1, woken_after(3300)))
+  press_twice(tab, "Next glacier", false)
+  expect tally(tab, "header")[0] == "0.0 s" and tab.has_text(css(".welcome"), "Glacier 2:")
+  expect tab.texts(role(:status)) == [design(2).news]
 }
