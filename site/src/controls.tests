@@ -1,7 +1,8 @@
+import random
 import test_tabs { BrowserTab, css, role, wait }
 import ./helpers {
-  color_at, hold_at, is_pink, on_screen, open_game, open_slow_game, point_at, show_evening, stage,
-  tally,
+  agree_to_start_over, color_at, hold_at, is_pink, on_screen, open_game, open_slow_game, point_at,
+  show_evening, stage, tally,
 }
 import ./rules/designs { design }
 import ./rules/player { nearly_free, woken_after }
@@ -137,4 +138,116 @@ test "a double click or tap on the button that brings a dawn doesn't begin the d
   press_twice(tab, "Next glacier", false)
   expect tally(tab, "header")[0] == "0.0 s" and tab.has_text(css(".welcome"), "Glacier 2:")
   expect tab.texts(role(:status)) == [design(2).news]
+}
+
+// Every way for the last dialog to close on a dawn.
+type WayOut =
+  | begin_day
+  | enter_key
+  | next_glacier
+  | try_again
+  | map_from_evening
+  | keep_licking
+  | escape
+  | click_outside
+  | start_over
+  | agree_to_start_over
+  | map_from_pause
+  | agree_to_leave
+
+fn close_on_dawn(tab: BrowserTab, way: WayOut) {
+  tab.store(:local, "journey/open/2", "true")
+  is_won = way is :next_glacier | :try_again
+  show_evening(tab, Snapshot(1, if is_won { woken_after(3300) } else { nearly_free() }))
+  if not is_won and way is not :begin_day | :enter_key | :map_from_evening {
+    tab.click("Begin day 2")
+    if way is :agree_to_start_over | :agree_to_leave { tab.key_down("up") }
+    wait(1s)
+    tab.press("p")
+    if way is :agree_to_start_over | :agree_to_leave { tab.key_up("up") }
+  }
+
+  if way == :start_over {
+    tab.click("Start over")
+    agree_to_start_over(tab)
+    wait(1s)
+    tab.press("p")
+  }
+
+  tab.set_frame_rate(10)
+  match way {
+    :begin_day => tab.click("Begin day 2")
+    :enter_key => tab.press("enter")
+    :next_glacier => tab.click("Next glacier")
+    :try_again => tab.click("Try this one again")
+    :keep_licking => tab.click("Keep licking")
+    :escape => tab.press("escape")
+    :click_outside => {
+      tab.point_at(css("dialog"), -20.0, 20.0)
+      tab.pointer_down()
+      tab.pointer_up()
+    }
+    :start_over | :agree_to_start_over => tab.click("Start over")
+    :map_from_evening | :map_from_pause | :agree_to_leave => {
+      tab.click("Map")
+      tab.click(css(".map li:nth-child(2) button"))
+    }
+  }
+
+  if way == :agree_to_start_over { agree_to_start_over(tab) }
+  if way == :agree_to_leave { tab.click("Leave") }
+  expect tab.count(css("dialog")) == 0
+}
+
+fn dawn(tab: BrowserTab) -> List<Text> { tab.texts(css("header .tally, .welcome, .advice")) }
+
+test "however a dialog closes on a dawn, only a press that's held at half a second begins the day" {
+  set_time_limit(10m)
+  way = each(WayOut.all)
+  var rng = random.new(u64(Int(way)))
+  tab = open_slow_game()
+  close_on_dawn(tab, way)
+  at_dawn = dawn(tab)
+
+  // Each tenth of a second has a press, by the mouse or a finger.
+  for _ in 0..4 {
+    (x, y) = (F64(rng.between(50, 650)), F64(rng.between(100, 400)))
+    is_by_finger = rng.chance(0.5)
+    tab.point_at(stage(), x, y)
+    if is_by_finger { tab.finger_down(stage(), x, y) } else { tab.pointer_down() }
+    wait(100ms)
+    if is_by_finger { tab.finger_up() } else { tab.pointer_up() }
+  }
+
+  is_held = Int(way) % 2 == 0
+  tab.pointer_down()
+  wait(90ms)
+  expect dawn(tab) == at_dawn
+  if not is_held { tab.pointer_up() }
+  wait(110ms)
+  expect (dawn(tab) != at_dawn) == is_held
+}
+
+test "an arrow begins the day at once, even with a press waiting, and by daylight so does a press" {
+  set_time_limit(5m)
+  tab = open_slow_game()
+  for is_pressing in [false, true] {
+    close_on_dawn(tab, :begin_day)
+    wait(200ms)
+    if is_pressing { hold_at(tab, 500.0, 200.0) }
+    tab.key_down("right")
+    wait(100ms)
+    expect tally(tab, "header")[0] == "40.1 s"
+    tab.key_up("right")
+    if is_pressing { tab.pointer_up() }
+  }
+
+  wait(1s)
+  tab.press("p")
+  tab.click("Keep licking")
+  wait(200ms)
+  hold_at(tab, 262.0, 300.0)
+  before = ice_left(tab)
+  wait(200ms)
+  expect ice_left(tab) < before
 }
