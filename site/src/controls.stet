@@ -2,6 +2,7 @@
 // reaches out and letting go pulls back.
 import ./picture/camera { Camera }
 import ./rules/grid { Point, Vector, vector }
+import ./rules/saga { Saga }
 import ./rules/world { Intent }
 
 data Press { pointer: Int, at: Point }
@@ -9,10 +10,11 @@ data Press { pointer: Int, at: Point }
 var press: Press? = none
 var held_keys = Set<Text>()
 
-pub fn intent(tip: Point) -> Intent {
-  if @press is some(press) { return :reach(press.at) }
+pub fn intent(saga: Saga) -> Intent {
+  is_too_soon = saga.phase == :dawn and wait_out_double_click.running
+  if @press is some(press) and not is_too_soon { return :reach(press.at) }
   if @held_keys.is_empty() and not linger.running { return :pull_back }
-  :reach(Point.near(tip.pixels() + key_direction() * 40.0))
+  :reach(Point.near(saga.world.tongue.tip().pixels() + key_direction() * 40.0))
 }
 
 fn key_direction() -> Vector {
@@ -58,6 +60,14 @@ action linger() {
   restart if running
 
   await sleep(200ms)
+}
+
+// When a dialog closes, the second press of a double click lands on the picture. That mustn't begin
+// a day, unless it's still held after this.
+pub action wait_out_double_click() {
+  restart if running
+
+  await sleep(500ms)
 }
 
 pub fn let_go() {

@@ -1,6 +1,6 @@
 import test_tabs { BrowserTab, becomes_true, css, role, wait }
 import ./helpers {
-  color_at, hold_at, is_in_view, let_day_pass, open_phone, open_slow_game, point_at, show_evening,
+  begin_day, color_at, hold_at, is_in_view, let_day_pass, open_phone, open_slow_game, point_at, show_evening,
   wake_him,
 }
 import ./rules/carving { carved, cell_at, is_among }
@@ -45,7 +45,7 @@ test "a good player frees the god, and each evening's figures are the rules' own
     expect tab.texts(css(".parts .gauge")).sorted() == parts.sorted()
     if shadow.is_over() { break }
     shadow.sleep()
-    tab.click("Begin day {shadow.day}")
+    begin_day(tab, shadow.day)
   }
 
   expect tab.texts(css("h2")) == ["Búri is free!"]

@@ -32,7 +32,7 @@ pub fn advance(seconds: F64) {
   claim Saga.tick.calls.size <= ticks_per_second / 4
 
   if @is_paused { return }
-  for _ in 0..@pace.ticks_for(seconds) { @saga.tick(controls.intent(@saga.world.tongue.tip())) }
+  for _ in 0..@pace.ticks_for(seconds) { @saga.tick(controls.intent(@saga)) }
   @advice.follow(@saga)
 }
 
@@ -48,6 +48,7 @@ task keep_each_evening {
 pub fn begin_next_day() {
   controls.let_go()
   @saga.sleep()
+  resume()
 }
 
 // It asks only if there's a game to lose, and that stays paused meanwhile.
@@ -117,4 +118,8 @@ pub fn pause() {
   @is_paused = true
 }
 
-pub fn resume() { @is_paused = false }
+// Every way out of the dialogs and back to the picture ends here.
+pub fn resume() {
+  @is_paused = false
+  controls.wait_out_double_click()
+}

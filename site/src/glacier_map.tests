@@ -1,7 +1,7 @@
 import json
 import test_tabs { BrowserTab, css, open_blank_tab, wait }
 import ./helpers {
-  hold_at, let_day_pass, open_slow_game, saved_picture, show_evening, tally, wake_him,
+  begin_day, hold_at, let_day_pass, open_slow_game, saved_picture, show_evening, tally, wake_him,
 }
 import ./rules/old_page
 import ./rules/player { Player, champion, nearly_free, played }
@@ -82,7 +82,7 @@ test "leaving in the middle of a day asks, and loses only that day" {
   tab = open_slow_game()
   second_evening = tab.texts(css("dialog"))
   painted = tab.color_at(css(".portraits canvas"), 54.0, 110.0)
-  tab.click("Begin day 2")
+  begin_day(tab, 2)
   hold_at(tab, 400.0, 200.0)
   wait(10s)
   tab.pointer_up()
@@ -135,7 +135,7 @@ test "leaving at dusk asks too, since the evening isn't kept yet" {
   set_time_limit(5m)
   remember([Snapshot(2, played(2, Player {}, 1)), Snapshot(1, nearly_free())])
   tab = open_slow_game()
-  tab.click("Begin day 2")
+  begin_day(tab, 2)
   hold_at(tab, 700.0, 550.0)
   wait(3s)
   tab.pointer_up()

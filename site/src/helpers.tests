@@ -55,6 +55,12 @@ pub fn open_slow_game() -> BrowserTab {
   tab
 }
 
+// It waits until a press can begin the day.
+pub fn begin_day(tab: BrowserTab, day: Int) {
+  tab.click("Begin day {day}")
+  wait(500ms)
+}
+
 pub fn let_day_pass(tab: BrowserTab) {
   tab.key_down("right")
   wait(500ms)
@@ -79,7 +85,7 @@ pub fn show_evening(tab: BrowserTab, evening: Snapshot) {
 // Goes on from the evening of `nearly_free`, and wakes him after so many ticks of day 2.
 pub fn wake_him(tab: BrowserTab, ticks: Int, pause: Duration = 0s) {
   (place, lick_ticks) = last_lick(ticks)
-  tab.click("Begin day 2")
+  begin_day(tab, 2)
   hold_at(tab, 400.0, 200.0)
   wait(250ms)
   tab.pointer_up()

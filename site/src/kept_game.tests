@@ -1,6 +1,6 @@
 import test_tabs { BrowserTab, becomes_true, css, open_blank_tab, wait }
 import ./helpers {
-  agree_to_start_over, hold_at, let_day_pass, open_slow_game, saved_picture, tally,
+  agree_to_start_over, begin_day, hold_at, let_day_pass, open_slow_game, saved_picture, tally,
 }
 import ./rules/player { Player, champion, played }
 import ./rules/terrain { Terrain }
@@ -163,7 +163,7 @@ test "if the browser can't store a game, play goes on, and the evening before st
   tab.set_storage_full(true)
   tab.click("Begin day 2")
   let_day_pass(tab)
-  tab.click("Begin day 3")
+  begin_day(tab, 3)
   lick_for(tab, 2.5s)
   expect tab.texts(css(".daylight")) == ["The third day 38 s"]
   tab.reload()
@@ -266,7 +266,7 @@ test "an evening keeps its time and its freezes, which don't count after sunset"
   twin.play_frames(8)
   expect tally(tab, "dialog") == ["40.0 s", "1"]
 
-  tab.click("Begin day 2")
+  begin_day(tab, 2)
   hold_at(tab, pocket.x, pocket.y)
   wait(8s)
   tab.pointer_up()
