@@ -136,20 +136,40 @@ class Page:
         before = self.settled_screenshot()
         self.restart_graphics()
         self.expect(before, what)
+        return before
 
 
 def check(page):
-    dawn = page.settled_screenshot()
+    """Restarts the graphics on each screen that has a picture, and compares the whole window."""
+    dawn = page.expect_to_outlast_restart("a dawn")
+    page.click("Pause and help")
+    page.click("Map")
+    page.expect_to_outlast_restart("the map")
+    page.click("Back")
+    page.click("Keep licking")
+    page.lick(2)
+    page.expect_to_outlast_restart("the middle of a day")
     for day in [1, 2, 3]:
         if day > 1:
             page.click(f"Begin day {day}")
         page.lick(43)
 
     picture = page.saved_picture()
+    page.click("Map")
+    evenings_map = page.settled_screenshot()
+    page.click("Back")
     page.expect_to_outlast_restart("the third evening")
     assert page.saved_picture() == picture, "the saved picture doesn't look as it did"
+    page.click("Map")
+    page.expect(evenings_map, "the map that's opened afterward")
+    page.click("Back")
     page.click("Try this one again")
     page.expect(dawn, "the next game")
+
+    # The graphics can go again while the page is still painting.
+    page.restart_graphics()
+    page.restart_graphics()
+    page.expect(dawn, "a dawn with two restarts in a row")
 
 
 class Site(http.server.SimpleHTTPRequestHandler):
