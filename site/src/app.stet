@@ -90,7 +90,9 @@ view Page() {
         <b>{words.title(game.glacier_number)}</b>" Par {words.par(game.glacier_number)}"
       </p>
     }
-    <p class="advice" role="status">{words.advice(game.glacier_number, game.saga, game.advice.hint)}</p>
+    <p class="advice" role="status">
+      {words.advice(game.glacier_number, game.saga, game.advice.hint)}
+    </p>
     <footer>
       <Legend/>
       <WaterCount/>

@@ -83,6 +83,7 @@ view RetryButton(...button) {
 view Painting(portrait: Portrait) {
   <figure>
     <canvas
+      key={game.repaints}
       width={portrait_picture.width}
       height={portrait_picture.height}
       role="img"

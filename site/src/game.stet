@@ -1,4 +1,5 @@
 // The game that's being played.
+import browser
 import widgets/dialog
 import ./controls
 import ./kept_game
@@ -42,6 +43,30 @@ task keep_each_evening {
 
   progress.note_evening(@glacier_number, @saga)
   kept_game.keep(@glacier_number, @saga)
+}
+
+// When its graphics restart, the browser hands each canvas back blank. One that's painted just once
+// has this as its key, so that it's made again.
+pub var repaints = 0
+
+task watch_for_blank_canvases {
+  restart on @glacier_number, @repaints
+
+  document.on_contextrestored(_ => repaint(), capture: true)
+
+  // The layers aren't in the document.
+  for layer in [@layers.cave, @layers.empty_cave, @layers.frost] {
+    layer.on_contextrestored(_ => repaint())
+  }
+}
+
+// Many canvases come back together, and one repainting does for them all.
+action repaint() {
+  skip if running
+
+  _ = await Window.next_frame()
+  @layers = Layers(@glacier_number, @first_dawn.world.glacier)
+  @repaints += 1
 }
 
 // A key that was held at sunset may have been let go in the dialog, where the game doesn't hear it.

@@ -59,6 +59,7 @@ view Place(number: GlacierNumber) {
     on.click={choose(number)}
   >
     <canvas
+      key={game.repaints}
       width={thumbnail.width}
       height={thumbnail.height}
       aria-hidden="true"
