@@ -185,11 +185,7 @@ test "two tabs' wins make one record, and starting over in one doesn't drop the 
 
   // The second tab gets its first day by way of the map, so that it's never reloaded.
   second.store(:local, "game", json.encode(day_one))
-  for number in [2, 1] {
-    open_map(second)
-    second.click(place(number))
-  }
-
+  visit_glacier_two_and_return(second)
   wake_him(second, 30 * 60)
   expect tally(second, "dialog") == ["70.0 s", "0"] and tally(first, "dialog") == ["50.0 s", "1"]
   third = open_slow_game()
@@ -260,13 +256,64 @@ test "an evening that the browser couldn't store is still there after a visit to
   tab.set_storage_full(true)
   wake_him(tab, 300)
   shown = tab.texts(css("dialog"))
-  for number in [2, 1] {
-    open_map(tab)
-    tab.click(place(number))
-  }
-
+  visit_glacier_two_and_return(tab)
   expect tab.texts(css("dialog")) == shown and portraits(tab).size == 2
   tab.click("Try this one again")
   open_map(tab)
   expect states(tab)[..2] == ["", "Game waiting"] and tab.is_visible("3 of 27 stars")
+}
+
+fn visit_glacier_two_and_return(tab: BrowserTab) {
+  for number in [2, 1] {
+    open_map(tab)
+    tab.click(place(number))
+  }
+}
+
+// A tab on a second evening that the browser refused, though it has room again now.
+fn with_refused_evening() -> BrowserTab {
+  remember([Snapshot(1, nearly_free())])
+  tab = open_slow_game()
+  tab.store(:local, "journey/open/2", "true")
+  tab.set_storage_full(true)
+  tab.click("Begin day 2")
+  let_day_pass(tab)
+  tab.set_storage_full(false)
+  tab
+}
+
+// The headline and the portraits that a new tab opens with.
+fn kept_evening() -> List<Text> {
+  tab = open_slow_game()
+  shown = tab.texts(css("h2")) + portraits(tab)
+  tab.close()
+  shown
+}
+
+test "seeing a refused evening again doesn't replace another tab's win, but playing on does" {
+  set_time_limit(10m)
+  first = with_refused_evening()
+  second = open_slow_game()
+  wake_him(second, 300)
+  second.close()
+  for _ in 0..2 {
+    visit_glacier_two_and_return(first)
+    expect first.texts(css("h2")) == ["The second day ends"]
+    expect kept_evening() == ["Búri is free!", "Day 1: 89%", "Day 2: 90%"]
+  }
+
+  first.click("Begin day 3")
+  let_day_pass(first)
+  expect kept_evening() == ["Búri sleeps on"] + portraits(first) and portraits(first).size == 3
+  third = open_slow_game()
+  open_map(third)
+  expect third.texts(css(".times"))[0] == "Par 60 s · Best 45.0 s"
+}
+
+test "with no other tab, a refused evening is stored when it's seen again" {
+  set_time_limit(10m)
+  tab = with_refused_evening()
+  visit_glacier_two_and_return(tab)
+  expect tab.texts(css("h2")) == ["The second day ends"]
+  expect kept_evening() == ["The second day ends", "Day 1: 89%", "Day 2: 89%"]
 }
