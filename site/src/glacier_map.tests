@@ -1,4 +1,5 @@
 import json
+import random
 import test_tabs { BrowserTab, css, open_blank_tab, wait }
 import ./helpers {
   begin_day, hold_at, let_day_pass, open_slow_game, saved_picture, show_evening, tally, wake_him,
@@ -316,4 +317,38 @@ test "with no other tab, a refused evening is stored when it's seen again" {
   visit_glacier_two_and_return(tab)
   expect tab.texts(css("h2")) == ["The second day ends"]
   expect kept_evening() == ["The second day ends", "Day 1: 89%", "Day 2: 89%"]
+}
+
+type Step = look_again | look_again_when_full | other_reaches | other_drops
+
+test "whatever another tab does after a refusal, looking at an evening again never undoes it" {
+  set_time_limit(10m)
+  var rng = random.new(u64(each(1..=6)))
+  day_one = Snapshot(1, nearly_free())
+  remember([day_one])
+  tab = open_slow_game()
+  tab.set_storage_full(true)
+  wake_him(tab, 150)
+  own = tab.texts(css("dialog"))
+
+  // What the other tab has left in the storage, once it has done anything.
+  var left: List<Text?> = [], has_had_room = false
+  for turn, step in List.filled_by(4, _ => Step.all[rng.below(4)]) + [Step.look_again] {
+    tab.set_storage_full(step == :look_again_when_full)
+    if step is :other_reaches | :other_drops {
+      later = json.encode(Snapshot { ..day_one, freezes: turn + 1 })
+      left.push(if step == :other_reaches { later } else { none })
+      tab.store(:local, "game", left[left.size - 1], is_heard: rng.chance(0.5))
+      continue
+    }
+
+    visit_glacier_two_and_return(tab)
+    kept = tab.stored(:local, "game")
+    if left.last() is some(latest) {
+      expect kept == latest
+    } else {
+      has_had_room = has_had_room or step == :look_again
+      expect (kept != json.encode(day_one)) == has_had_room and tab.texts(css("dialog")) == own
+    }
+  }
 }

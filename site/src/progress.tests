@@ -89,3 +89,17 @@ test "the old page's evening on glacier 1 goes on, but can't earn the star for n
     tab.reload()
   }
 }
+
+test "an entry that there was no room for doesn't replace another tab's later one" {
+  set_time_limit(10m)
+  tab = open_slow_game()
+  show_evening(tab, win(55, 0))
+  tab.set_storage_full(true)
+  tab.click("Next glacier")
+  tab.set_storage_full(false)
+  tab.store(:local, open_key(5), "true")
+  tab.store(:local, entered_key, "5")
+  tab.press("p")
+  tab.click("Start over")
+  expect open_slow_game().has_text(css(".welcome"), "Glacier 5:")
+}
