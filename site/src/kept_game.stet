@@ -9,8 +9,11 @@ import ./rules/snapshot { Snapshot }
 // For each glacier, the latest evening that this tab has stored or found stored.
 var own = Map<GlacierNumber, Snapshot>()
 
-// An evening that the browser refused stays here, so that leaving by the map doesn't lose it.
-var refused = Map<GlacierNumber, Snapshot>()
+// An evening that the browser refused, and what it would have replaced.
+data Refusal { evening: Snapshot, replaces: Snapshot? }
+
+// Those stay here, so that leaving by the map doesn't lose them.
+var refused = Map<GlacierNumber, Refusal>()
 
 // The page used to keep its one game under "game", and only one on the first glacier can go on.
 pub fn storage_key(number: GlacierNumber) -> Text {
@@ -23,19 +26,27 @@ fn stored(number: GlacierNumber) -> Snapshot? {
 }
 
 pub fn open(number: GlacierNumber, untouched: Glacier) -> Saga? {
-  if @refused.get(number) is some(evening) { return evening.open(untouched) }
+  if @refused.get(number) is some(refusal) { return refusal.evening.open(untouched) }
   (try stored(number)).open(untouched)
 }
 
 // An evening that has just been opened is there already.
 pub fn keep(number: GlacierNumber, saga: Saga) {
   evening = Snapshot(number, saga)
-  if stored(number) == evening or Storage.set(:local, storage_key(number), json.encode(evening)) {
+  found = stored(number)
+  if found != evening and is_overtaken(number, evening, found) { return }
+  if found == evening or Storage.set(:local, storage_key(number), json.encode(evening)) {
     @own[number] = evening
     _ = @refused.swap_remove(number)
   } else {
-    @refused[number] = evening
+    @refused[number] = Refusal { evening, replaces: found }
   }
+}
+
+// Whether this is a refused evening that's only being seen again, and another tab has stored or
+// dropped one since it was reached.
+fn is_overtaken(number: GlacierNumber, evening: Snapshot, found: Snapshot?) -> Bool {
+  @refused.get(number) is some(refusal) and refusal.evening == evening and refusal.replaces != found
 }
 
 pub fn drop(number: GlacierNumber) {

@@ -17,7 +17,10 @@ fn record_key(number: GlacierNumber) -> Text { "journey/record/{number}" }
 fn open_key(number: GlacierNumber) -> Text { "journey/open/{number}" }
 
 pub var journey = with_stored(Journey())
-var unsaved_entry: GlacierNumber? = none
+
+// An entry that hasn't been stored yet, and what it would replace.
+data Entry { number: GlacierNumber, replaces: Text? }
+var unsaved_entry: Entry? = none
 
 live other_tabs = storage.watch("journey/", on.outside_change: @journey = with_stored(@journey))
 
@@ -52,7 +55,7 @@ fn stored_entry() -> GlacierNumber? {
 }
 
 pub fn note_entry(number: GlacierNumber) {
-  @unsaved_entry = number
+  @unsaved_entry = Entry { number, replaces: Storage.get(:local, entered_key) }
   save()
 }
 
@@ -71,7 +74,11 @@ pub fn save() {
     if @journey.is_open(number) { _ = store(open_key(number), "true") }
   }
 
-  if @unsaved_entry is some(number) and store(entered_key, "{number}") { @unsaved_entry = none }
+  entry = @unsaved_entry else return
+
+  // Another tab may have entered a glacier since.
+  is_overtaken = Storage.get(:local, entered_key) != entry.replaces
+  if is_overtaken or store(entered_key, "{entry.number}") { @unsaved_entry = none }
 }
 
 // This tab may not have heard of another's win yet.
