@@ -5,7 +5,7 @@ import ./helpers {
 }
 import ./rules/carving { carved, cell_at, is_among }
 import ./rules/god { Part }
-import ./rules/player { Player, nearly_free }
+import ./rules/player { Player, nearly_free, played, woken_after }
 import ./rules/saga { Saga }
 import ./rules/snapshot { Snapshot }
 import ./rules/terrain { Terrain }
@@ -55,6 +55,49 @@ test "a good player frees the god, and each evening's figures are the rules' own
   expect color_at(tab, 560.0, 150.0).r > 240
   tab.click("Try this one again")
   expect tab.texts(css(".gauge dd")) == ["40 s", "0%", "38 °C"]
+}
+
+fn verdict(tab: BrowserTab) -> List<Text> { tab.texts(css(".account > p, .missed")) }
+
+test "an evening says what he needs while he's asleep, and what became of him once he wakes" {
+  set_time_limit(5m)
+  tab = open_slow_game()
+  for days in 1..=2 {
+    show_evening(tab, Snapshot(1, played(1, Player { lets_go_at_degrees: 37 }, days)))
+    expect verdict(tab)
+      == ["He wakes when 90% of him is showing. Tonight the pools will freeze wherever they lie."]
+  }
+
+  show_evening(tab, Snapshot(1, played(1, Player { lets_go_at_degrees: 37 }, 3)))
+  expect verdict(tab) == [
+    "He wakes when 90% of him is showing. Meltwater that has nowhere to go freezes over him again, so drain it early.",
+  ]
+
+  show_evening(tab, Snapshot { ..Snapshot(1, woken_after(3300)), freezes: 1 })
+  expect verdict(tab) == [
+    "He opens his eyes, and steps out of the ice a little damp. His grandson will be Odin.",
+    "Missed: the tongue froze fast once",
+  ]
+}
+
+// A page test can't see an opacity, so test/real_browser.py checks that this class fades them out.
+fn is_outshone(tab: BrowserTab) -> Bool { tab.count(css(".outshone h1, .outshone .gauges")) == 2 }
+
+test "he outshines the title and the gauges as he wakes, and they're back behind the evening" {
+  set_time_limit(5m)
+  tab = open_slow_game()
+  show_evening(tab, Snapshot(1, nearly_free()))
+  begin_day(tab, 2)
+  hold_at(tab, 700.0, 550.0)
+  wait(1s)
+  expect not is_outshone(tab)
+  expect becomes_true(5s, () => tab.is_visible("He wakes!")) and is_outshone(tab)
+  tab.pointer_up()
+  wait(2s)
+  expect is_outshone(tab)
+  expect becomes_true(5s, () => tab.is_visible("Búri is free!")) and not is_outshone(tab)
+  wait(2s)
+  expect tab.count(css(".outshone")) == 0 and tab.is_visible(css("h1"))
 }
 
 // The color of a place on the figure, in a day's portrait.

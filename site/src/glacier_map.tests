@@ -5,7 +5,7 @@ import ./helpers {
   begin_day, hold_at, let_day_pass, open_slow_game, saved_picture, show_evening, tally, wake_him,
 }
 import ./rules/old_page
-import ./rules/player { Player, champion, nearly_free, played }
+import ./rules/player { Player, champion, nearly_free, played, woken_after }
 import ./rules/snapshot { Snapshot }
 
 with test_tabs
@@ -317,6 +317,36 @@ test "with no other tab, a refused evening is stored when it's seen again" {
   visit_glacier_two_and_return(tab)
   expect tab.texts(css("h2")) == ["The second day ends"]
   expect kept_evening() == ["The second day ends", "Day 1: 89%", "Day 2: 89%"]
+}
+
+test "a win that another tab has dropped is gone once this tab leaves it" {
+  set_time_limit(5m)
+  remember([Snapshot(1, woken_after(3300))])
+  (first, second) = (open_slow_game(), open_slow_game())
+  second.click("Try this one again")
+  expect first.texts(css("h2")) == ["Búri is free!"]
+  visit_glacier_two_and_return(first)
+  expect first.has_text(css(".welcome"), "Glacier 1:") and first.count(css("dialog")) == 0
+  expect tally(first, "header") == ["0.0 s", "0"]
+}
+
+test "of two refused evenings the first to be seen again is kept, and the other's win still counts" {
+  set_time_limit(10m)
+  remember([Snapshot(1, nearly_free())])
+  (first, second) = (open_slow_game(), open_slow_game())
+  first.store(:local, "journey/open/2", "true")
+  for tab in [first, second] { tab.set_storage_full(true) }
+  first.click("Begin day 2")
+  let_day_pass(first)
+  wake_him(second, 300)
+  for tab in [first, second] { tab.set_storage_full(false) }
+  for tab in [first, second] { visit_glacier_two_and_return(tab) }
+  expect second.texts(css("h2")) == ["Búri is free!"]
+
+  third = open_slow_game()
+  expect third.texts(css("h2")) == ["The second day ends"]
+  open_map(third)
+  expect third.texts(css(".times"))[0] == "Par 60 s · Best 45.0 s"
 }
 
 type Step = look_again | look_again_when_full | other_reaches | other_drops

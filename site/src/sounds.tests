@@ -1,7 +1,9 @@
 import test_tabs { role, wait }
-import ./helpers { hold_at, open_game }
+import ./helpers { begin_day, hold_at, open_game, open_slow_game, show_evening }
 import ./rules/glacier { Cell, Glacier }
 import ./rules/grid { Point }
+import ./rules/player { nearly_free }
+import ./rules/snapshot { Snapshot }
 import ./rules/terrain { Terrain, mouth }
 
 test "a lick into a cold pocket is heard to slurp, then shiver, and then moo" {
@@ -111,6 +113,27 @@ test "a stopped game is silent, and moos just once" with test_tabs, Speaker = Fa
   }
 
   expect heard.has(:slurp) and heard.has(:shiver) and heard.count(cue => cue == :moo) == 1
+}
+
+test "a day ends with one sunset's tune if he's asleep, and with one fanfare if he wakes"
+    with test_tabs, Speaker = FakeSpeaker {} {
+  set_time_limit(5m)
+  tab = open_slow_game()
+
+  // A lick in the sky leaves him at 89%, and one at his legs wakes him.
+  for (x, y, time, headline, tune) in [
+    (500.0, 200.0, 44s, "The second day ends", Cue.sunset),
+    (700.0, 550.0, 8s, "Búri is free!", Cue.fanfare),
+  ] {
+    show_evening(tab, Snapshot(1, nearly_free()))
+    begin_day(tab, 2)
+    hold_at(tab, x, y)
+    var heard = heard_in(2s)
+    tab.pointer_up()
+    heard += heard_in(time)
+    expect tab.is_visible(headline)
+    expect heard.filter(cue => cue is :sunset | :fanfare) == [tune]
+  }
 }
 
 test "holding M down switches the sound once" with test_tabs {

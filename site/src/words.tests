@@ -1,9 +1,13 @@
 import random
 import test_tabs { BrowserTab, becomes_true, css, wait }
 import ./helpers { agree_to_start_over, hold_at, open_slow_game, point_at, show_evening }
-import ./rules/grid { Vector, vector }
+import ./rules/advice { Advice }
+import ./rules/glacier { Cell, Chill, Glacier }
+import ./rules/grid { Point, Vector, vector }
 import ./rules/player { nearly_free }
 import ./rules/snapshot { Snapshot }
+import ./rules/terrain { mouth }
+import ./rules/world { World }
 
 with test_tabs
 
@@ -117,4 +121,37 @@ test "the first lick, a new game and his waking each change the advice at once, 
   hold_at(tab, 700.0, 550.0)
   expect becomes_true(5s, () => tab.texts(css("header .showing dd")) == ["90%"])
   expect read_frame(tab).sentence == "He wakes!"
+}
+
+// The advice once the tongue has lain for two seconds along a slot that's just wide enough for it.
+fn advice_in_slot(chill: Chill, wall: Cell) -> Text {
+  glacier = Glacier(id => {
+    at = grid.center(id)
+    if (at.y - mouth.y).abs() <= 120 {
+      Cell { chill }
+    } else if at.x < mouth.x + 600 and at.y < mouth.y + 400 {
+      Cell { ..wall, chill }
+    } else {
+      Cell { ice: 12, chill }
+    }
+  })
+
+  var saga = Saga(World(glacier, mouth) else panic("the mouth is in the slot")), given = Advice()
+  for _ in 0..120 {
+    saga.tick(:reach(Point { x: mouth.x + 2000, y: mouth.y }))
+    given.follow(saga)
+  }
+
+  expect not saga.world.tongue.is_home() and saga.world.flesh.coldest() > 12_000
+  advice(1, saga, given.hint)
+}
+
+test "the advice names a cold pocket from a chill of 31, unless refrozen ice grips the tongue" {
+  (old_ice, new_ice) = (Cell { ice: 12 }, Cell { ice: 40, has_refrozen: true })
+  expect advice_in_slot(30, old_ice).starts_with("Follow the salt")
+  expect advice_in_slot(31, old_ice) == "A cold pocket is draining her warmth."
+  for chill in 30..=31 {
+    expect advice_in_slot(chill, new_ice)
+      == "Meltwater has refrozen against her tongue. It will be slow coming home."
+  }
 }

@@ -1,0 +1,25 @@
+import json
+import test_tabs { wait }
+import ./helpers { open_slow_game, saved_picture, show_evening }
+import ./rules/player { Player, champion, played }
+import ./rules/snapshot { Snapshot }
+
+with test_tabs
+
+// The width and the height in a PNG's header.
+fn size_of(png: [u8]) -> (u32?, u32?) { (png.be32(16), png.be32(20)) }
+
+test "the saved picture is named for its glacier, and a win's is taller by a row" {
+  set_time_limit(5m)
+  tab = open_slow_game()
+  show_evening(tab, Snapshot(1, played(1, Player { lets_go_at_degrees: 37 }, 3)))
+  expect size_of(saved_picture(tab)) == (1240, 1000)
+
+  tab.store(:local, "journey/open/9", "true")
+  tab.store(:local, "entered", "9")
+  tab.store(:local, "game/9", json.encode(Snapshot(9, played(9, champion(9), 3))))
+  tab.reload()
+  wait(500ms)
+  expect size_of(saved_picture(tab)) == (1240, 1080)
+  expect tab.downloads().map(file => file.name) == ["buri-glacier-1.png", "buri-glacier-9.png"]
+}
