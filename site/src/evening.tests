@@ -80,7 +80,7 @@ test "an evening says what he needs while he's asleep, and what became of him on
   ]
 }
 
-// A page test can't see an opacity, so test/real_browser.py checks that this class fades them out.
+// A page test can't see an opacity, so test/real_browser.py checks how this class looks.
 fn is_outshone(tab: BrowserTab) -> Bool { tab.count(css(".outshone h1, .outshone .gauges")) == 2 }
 
 test "he outshines the title and the gauges as he wakes, and they're back behind the evening" {
