@@ -1,4 +1,5 @@
 import test_tabs { BoundingBox, BrowserTab, css, open_tab, wait }
+import ./earlier_visit { store_entry }
 import ./helpers { color_at, hold_at, on_screen, stage, open_game }
 import ./rules/bead
 import ./rules/grid
@@ -123,7 +124,7 @@ test "a first dawn gives the glacier's name, its par and what's new, until the f
   set_time_limit(120s)
   tab = open_game()
   expect tab.texts(css(".welcome")) == ["Glacier 1: First Rime Par 60 s"]
-  tab.store(:local, "preferences", `{"glacier":3}`)
+  store_entry(tab, 3)
   tab.reload()
   expect tab.texts(css(".welcome, .advice")) == [
     "Glacier 3: The Troll's Marbles Par 70 s",

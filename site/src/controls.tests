@@ -1,8 +1,9 @@
 import random
 import test_tabs { BrowserTab, css, role, wait }
+import ./earlier_visit { unlock, show_evening }
 import ./helpers {
   agree_to_start_over, color_at, hold_at, is_pink, on_screen, open_game, open_slow_game, point_at,
-  show_evening, stage, tally,
+  stage, tally,
 }
 import ./rules/designs { design }
 import ./rules/player { nearly_free, woken_after }
@@ -156,7 +157,7 @@ type WayOut =
   | agree_to_leave
 
 fn close_on_dawn(tab: BrowserTab, way: WayOut) {
-  tab.store(:local, "journey/open/2", "true")
+  unlock(tab, 2)
   is_won = way is :next_glacier | :try_again
   show_evening(tab, Snapshot(1, if is_won { woken_after(3300) } else { nearly_free() }))
   if not is_won and way is not :begin_day | :enter_key | :map_from_evening {

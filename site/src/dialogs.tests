@@ -1,9 +1,8 @@
 // What the help and the evenings show as they open, in windows from 320 by 568 up.
-import json
 import random
 import test_tabs { BrowserTab, css, wait }
+import ./earlier_visit { remember, unlock }
 import ./helpers { is_in_view, let_day_pass, open_phone }
-import ./kept_game
 import ./rules/player { Player, champion, played, woken_after }
 import ./rules/snapshot { Snapshot }
 
@@ -51,10 +50,11 @@ fn is_seen(tab: BrowserTab, target: Str) -> Bool {
 }
 
 fn expect_in_every_window(evening: Snapshot, headline: Str, by_scrolling: [Str] = []) {
+  remember([evening])
   tab = open_phone()
-  tab.store(:local, "journey/open/9", "true")
-  tab.store(:local, "entered", "{evening.glacier_number}")
-  tab.store(:local, kept_game.storage_key(evening.glacier_number), json.encode(evening))
+
+  // With the next glacier open, a loss has all of its buttons.
+  unlock(tab, 9)
   for (width, height) in windows(evening.ticks) {
     tab.resize(width, height)
     tab.reload()

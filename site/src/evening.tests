@@ -1,7 +1,8 @@
 import test_tabs { BrowserTab, becomes_true, css, role, wait }
+import ./earlier_visit { show_evening }
 import ./helpers {
   begin_day, color_at, hold_at, is_in_view, let_day_pass, open_phone, open_slow_game, point_at,
-  show_evening, wake_him,
+  wake_him,
 }
 import ./rules/carving { carved, cell_at, is_among }
 import ./rules/god { Part }

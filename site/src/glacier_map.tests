@@ -1,8 +1,9 @@
 import json
 import random
-import test_tabs { BrowserTab, css, open_blank_tab, wait }
+import test_tabs { BrowserTab, css, wait }
+import ./earlier_visit { remember, unlock, show_evening }
 import ./helpers {
-  begin_day, hold_at, let_day_pass, open_slow_game, saved_picture, show_evening, tally, wake_him,
+  begin_day, hold_at, let_day_pass, open_slow_game, saved_picture, tally, wake_him,
 }
 import ./rules/old_page
 import ./rules/player { Player, champion, nearly_free, played, woken_after }
@@ -26,18 +27,6 @@ fn states(tab: BrowserTab) -> List<Text> {
 }
 
 fn portraits(tab: BrowserTab) -> List<Text> { tab.texts(css("figure:not(.unpainted)")) }
-
-// Fills the browser's storage as an earlier visit would have, which entered each game's glacier.
-fn remember(games: [Snapshot]) {
-  tab = open_blank_tab()
-  for kept in games {
-    tab.store(:local, kept_game.storage_key(kept.glacier_number), json.encode(kept))
-    tab.store(:local, "journey/open/{kept.glacier_number}", "true")
-    tab.store(:local, "entered", "{kept.glacier_number}")
-  }
-
-  tab.close()
-}
 
 test "a new browser's map has glacier 1 open and eight locked, each with its own picture" {
   set_time_limit(5m)
@@ -185,7 +174,7 @@ test "two tabs' wins make one record, and starting over in one doesn't drop the 
   expect second.count(css("dialog")) == 0 and second.stored(:local, "game") == kept
 
   // The second tab gets its first day by way of the map, so that it's never reloaded.
-  second.store(:local, "game", json.encode(day_one))
+  remember([day_one])
   visit_glacier_two_and_return(second)
   wake_him(second, 30 * 60)
   expect tally(second, "dialog") == ["70.0 s", "0"] and tally(first, "dialog") == ["50.0 s", "1"]
@@ -275,7 +264,7 @@ fn visit_glacier_two_and_return(tab: BrowserTab) {
 fn with_refused_evening() -> BrowserTab {
   remember([Snapshot(1, nearly_free())])
   tab = open_slow_game()
-  tab.store(:local, "journey/open/2", "true")
+  unlock(tab, 2)
   tab.set_storage_full(true)
   tab.click("Begin day 2")
   let_day_pass(tab)
@@ -334,7 +323,7 @@ test "of two refused evenings the first to be seen again is kept, and the other'
   set_time_limit(10m)
   remember([Snapshot(1, nearly_free())])
   (first, second) = (open_slow_game(), open_slow_game())
-  first.store(:local, "journey/open/2", "true")
+  unlock(first, 2)
   for tab in [first, second] { tab.set_storage_full(true) }
   first.click("Begin day 2")
   let_day_pass(first)

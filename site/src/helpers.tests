@@ -1,9 +1,7 @@
-import json
 import test_tabs {
   BoundingBox, BrowserTab, TestColor, becomes_true, css, open_blank_tab, open_tab, wait,
 }
 import ./rules/player { last_lick }
-import ./rules/snapshot { Snapshot }
 
 pub fn stage() -> Text { css("#stage") }
 
@@ -74,13 +72,6 @@ pub fn agree_to_start_over(tab: BrowserTab) {
 
 // The time and the freezes, as the header or the dialog shows them.
 pub fn tally(tab: BrowserTab, place: Str) -> List<Text> { tab.texts(css("{place} .tally dd"))[..2] }
-
-// Reloads the page at an evening of glacier 1.
-pub fn show_evening(tab: BrowserTab, evening: Snapshot) {
-  tab.store(:local, "game", json.encode(evening))
-  tab.reload()
-  wait(500ms)
-}
 
 // Goes on from the evening of `nearly_free`, and wakes him after so many ticks of day 2.
 pub fn wake_him(tab: BrowserTab, ticks: Int, pause: Duration = 0s) {

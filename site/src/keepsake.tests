@@ -1,6 +1,6 @@
-import json
-import test_tabs { wait }
-import ./helpers { open_slow_game, saved_picture, show_evening }
+import test_tabs
+import ./earlier_visit { show_evening }
+import ./helpers { open_slow_game, saved_picture }
 import ./rules/player { Player, champion, played }
 import ./rules/snapshot { Snapshot }
 
@@ -15,11 +15,7 @@ test "the saved picture is named for its glacier, and a win's is taller by a row
   show_evening(tab, Snapshot(1, played(1, Player { lets_go_at_degrees: 37 }, 3)))
   expect size_of(saved_picture(tab)) == (1240, 1000)
 
-  tab.store(:local, "journey/open/9", "true")
-  tab.store(:local, "entered", "9")
-  tab.store(:local, "game/9", json.encode(Snapshot(9, played(9, champion(9), 3))))
-  tab.reload()
-  wait(500ms)
+  show_evening(tab, Snapshot(9, played(9, champion(9), 3)))
   expect size_of(saved_picture(tab)) == (1240, 1080)
   expect tab.downloads().map(file => file.name) == ["buri-glacier-1.png", "buri-glacier-9.png"]
 }

@@ -16,7 +16,7 @@ data Refusal { evening: Snapshot, replaces: Snapshot? }
 var refused = Map<GlacierNumber, Refusal>()
 
 // The page used to keep its one game under "game", and only one on the first glacier can go on.
-pub fn storage_key(number: GlacierNumber) -> Text {
+fn storage_key(number: GlacierNumber) -> Text {
   if number == 1 { "game" } else { "game/{number}" }
 }
 

@@ -1,4 +1,5 @@
-import test_tabs { BrowserTab, becomes_true, css, open_blank_tab, wait }
+import test_tabs { BrowserTab, css, wait }
+import ./earlier_visit { remember }
 import ./helpers {
   agree_to_start_over, begin_day, hold_at, let_day_pass, open_slow_game, saved_picture, tally,
 }
@@ -13,14 +14,6 @@ fn evening(number: GlacierNumber, day: Int) -> Snapshot {
 }
 
 fn win(number: GlacierNumber) -> Snapshot { Snapshot(number, played(number, champion(number), 3)) }
-
-// Fills the browser's storage as an earlier visit would have, with the sound off.
-fn remember(furthest: GlacierNumber, game: Str?) {
-  tab = open_blank_tab()
-  tab.store(:local, "preferences", json.fill(`{"glacier":?,"has_sound":false}`, furthest))
-  tab.store(:local, storage_key(furthest), game)
-  tab.close()
-}
 
 fn portraits(tab: BrowserTab) -> List<Text> { tab.texts(css("figure:not(.unpainted)")) }
 
@@ -102,8 +95,11 @@ test "the last evening is kept too, and its portraits make the same picture" {
 
 test "the page opens on the glacier last entered, which a win doesn't change" {
   set_time_limit(10m)
-  remember(1, json.encode(win(1)))
+  remember([win(1)])
   tab = open_slow_game()
+
+  // The page stores no entry for a player who has never left the first glacier.
+  tab.store(:local, "entered", none)
   tab.reload()
   expect is_evening_of(tab, 1) and tab.is_focused("Next glacier")
   tab.click("Next glacier")
@@ -124,9 +120,11 @@ test "a kept game that's damaged, missing or another glacier's leaves a fresh on
   wetter.cells[60 * 120 + 100] = snapshot.pack((12, 1, false))
   flattering.portraits[0].percent += 1
   text = json.encode(whole)
-  remember(3, text)
+  remember([whole])
   tab = open_slow_game()
   expect portraits(tab) == ["Day 1: {whole.portraits[0].percent}%"]
+  tab.click("Begin day 2")
+  tab.click("Sound")
 
   unfit: List<Text?> = [
     text[..text.size - 9],
@@ -158,7 +156,7 @@ test "of two tabs that play at once, the later evening is kept, and neither dist
 
 test "if the browser can't store a game, play goes on, and the evening before stays kept" {
   set_time_limit(10m)
-  remember(1, json.encode(evening(1, 1)))
+  remember([evening(1, 1)])
   tab = open_slow_game()
   tab.set_storage_full(true)
   tab.click("Begin day 2")
@@ -172,15 +170,15 @@ test "if the browser can't store a game, play goes on, and the evening before st
 
 test "starting over on day 2 drops the kept game only if the player agrees" {
   set_time_limit(10m)
-  kept = json.encode(evening(1, 1))
-  remember(1, kept)
+  kept = evening(1, 1)
+  remember([kept])
   tab = open_slow_game()
   tab.click("Begin day 2")
   tab.press("p")
   paused = tab.screen()
   tab.click("Start over")
   tab.click("Keep this game")
-  expect tab.screen() == paused and tab.stored(:local, "game") == kept
+  expect tab.screen() == paused and tab.stored(:local, "game") == json.encode(kept)
 
   tab.click("Start over")
   agree_to_start_over(tab)
@@ -190,7 +188,7 @@ test "starting over on day 2 drops the kept game only if the player agrees" {
 
 test "trying a glacier again drops its game, even if the browser has no room" {
   set_time_limit(10m)
-  remember(3, json.encode(win(3)))
+  remember([win(3)])
   tab = open_slow_game()
   expect tab.texts(css("h2")) == ["Búri is free!"]
   tab.set_storage_full(true)
@@ -201,7 +199,7 @@ test "trying a glacier again drops its game, even if the browser has no room" {
 
 test "a glacier that was reached while the browser had no room is kept once it has" {
   set_time_limit(10m)
-  remember(8, json.encode(win(8)))
+  remember([win(8)])
   tab = open_slow_game()
   tab.set_storage_full(true)
   tab.click("Next glacier")
@@ -214,7 +212,7 @@ test "a glacier that was reached while the browser had no room is kept once it h
 test "a tab neither replaces nor drops another glacier's game" {
   set_time_limit(10m)
   old_tab = open_slow_game()
-  remember(7, json.encode(evening(7, 1)))
+  remember([evening(7, 1)])
   let_day_pass(old_tab)
   expect is_evening_of(old_tab, 1)
   old_tab.click("Begin day 2")
@@ -229,9 +227,9 @@ test "a tab neither replaces nor drops another glacier's game" {
 
 test "the next glacier opens at its kept evening, and only the game that's left is dropped" {
   set_time_limit(10m)
-  remember(6, json.encode(win(6)))
+  remember([win(6)])
   old_tab = open_slow_game()
-  remember(7, json.encode(evening(7, 1)))
+  remember([evening(7, 1)])
   old_tab.click("Next glacier")
   expect is_evening_of(old_tab, 7) and old_tab.is_focused("Begin day 2")
   expect old_tab.stored(:local, "game/6") is none
@@ -242,7 +240,7 @@ test "the next glacier opens at its kept evening, and only the game that's left 
 
 test "dropping a game leaves it open in another tab" {
   set_time_limit(10m)
-  remember(1, json.encode(evening(1, 3)))
+  remember([evening(1, 3)])
   (first, second) = (open_slow_game(), open_slow_game())
   shown = second.screen()
   first.click("Next glacier")
@@ -277,10 +275,10 @@ test "an evening keeps its time and its freezes, which don't count after sunset"
 
 test "a tab doesn't drop an evening that has replaced the one that it opened" {
   set_time_limit(10m)
-  remember(1, json.encode(evening(1, 3)))
+  remember([evening(1, 3)])
   tab = open_slow_game()
-  later = json.encode(evening(1, 1))
-  remember(1, later)
+  later = evening(1, 1)
+  remember([later])
   tab.click("Try this one again")
-  expect is_untouched(tab, 1) and tab.stored(:local, "game") == later
+  expect is_untouched(tab, 1) and tab.stored(:local, "game") == json.encode(later)
 }

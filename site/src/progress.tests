@@ -1,5 +1,6 @@
 import test_tabs { BrowserTab, css, open_blank_tab }
-import ./helpers { open_slow_game, show_evening, stars_shown, tally, wake_him }
+import ./earlier_visit { show_evening }
+import ./helpers { open_slow_game, stars_shown, tally, wake_him }
 import ./rules/old_page
 import ./rules/player { Player, nearly_free, played, woken_after }
 import ./rules/snapshot { Snapshot }

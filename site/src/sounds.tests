@@ -1,5 +1,6 @@
 import test_tabs { role, wait }
-import ./helpers { begin_day, hold_at, open_game, open_slow_game, show_evening }
+import ./earlier_visit { show_evening }
+import ./helpers { begin_day, hold_at, open_game, open_slow_game }
 import ./rules/glacier { Cell, Glacier }
 import ./rules/grid { Point }
 import ./rules/player { nearly_free }

@@ -1,5 +1,6 @@
 import test_tabs { css }
-import ./helpers { open_slow_game, saved_picture, show_evening, stars_shown, tally, wake_him }
+import ./earlier_visit { show_evening }
+import ./helpers { open_slow_game, saved_picture, stars_shown, tally, wake_him }
 import ./rules/player { nearly_free, woken_after }
 import ./rules/snapshot { Snapshot }
 

@@ -1,6 +1,6 @@
 // Plays the page and the bare rules side by side, so that a test can compare the picture with them.
-import json
-import test_tabs { BrowserTab, open_blank_tab, open_tab, wait }
+import test_tabs { BrowserTab, open_tab, wait }
+import ./earlier_visit { remember }
 import ./helpers { point_at }
 import ./rules/carving { opened }
 import ./rules/grid { Point, vector }
@@ -8,7 +8,6 @@ import ./rules/saga { Saga }
 import ./rules/snapshot { Snapshot }
 import ./rules/terrain { Terrain }
 import ./rules/world { Intent }
-import ./kept_game
 
 pub data Twin { tab: BrowserTab, saga: Saga, intent: Intent = :pull_back }
 
@@ -21,10 +20,8 @@ pub fn Twin.new() -> Twin {
 
 // Goes on from a first evening that the browser has kept.
 pub fn Twin.at_dawn_after(evening: Snapshot) -> Twin {
-  tab = open_blank_tab()
-  tab.store(:local, "preferences", json.fill(`{"glacier":?}`, evening.glacier_number))
-  tab.store(:local, kept_game.storage_key(evening.glacier_number), json.encode(evening))
-  tab.visit("/")
+  remember([evening])
+  tab = open_tab("/")
   tab.set_frame_rate(4)
   tab.click("Begin day 2")
   wait(1s)

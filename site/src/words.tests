@@ -1,6 +1,7 @@
 import random
 import test_tabs { BrowserTab, becomes_true, css, wait }
-import ./helpers { agree_to_start_over, hold_at, open_slow_game, point_at, show_evening }
+import ./earlier_visit { show_evening }
+import ./helpers { agree_to_start_over, hold_at, open_slow_game, point_at }
 import ./rules/advice { Advice }
 import ./rules/glacier { Cell, Chill, Glacier }
 import ./rules/grid { Point, Vector, vector }

@@ -1,4 +1,5 @@
-import test_tabs { TestColor }
+import test_tabs { TestColor, open_blank_tab, wait }
+import ../earlier_visit { store_entry }
 import ../helpers { color_at }
 import ../rules/grid { Point }
 import ../twin { Twin }
@@ -73,10 +74,10 @@ test "water that drains into a hollow is seen to fall" {
 
 test "boulders are drawn where the rules have them" {
   set_time_limit(120s)
-  tab = test_tabs.open_blank_tab()
-  tab.store(:local, "preferences", `{"glacier":3}`)
+  tab = open_blank_tab()
+  store_entry(tab, 3)
   tab.visit("/")
-  test_tabs.wait(100ms)
+  wait(100ms)
   for boulder in Terrain(3).boulders {
     inside = color_at(tab, boulder.middle.x, boulder.middle.y + boulder.radius - 14.0)
     outside = color_at(tab, boulder.middle.x + boulder.radius + 8.0, boulder.middle.y)
