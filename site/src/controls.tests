@@ -3,7 +3,7 @@ import test_tabs { BrowserTab, css, role, wait }
 import ./earlier_visit { unlock, show_evening }
 import ./helpers {
   agree_to_start_over, color_at, hold_at, is_pink, on_screen, open_game, open_slow_game, point_at,
-  stage, tally,
+  stage, tally, water_count,
 }
 import ./rules/designs { design }
 import ./rules/player { nearly_free, woken_after }
@@ -56,16 +56,11 @@ test "she licks on for a fifth of a second after the last arrow is let go, and n
   tab.key_down("down")
   wait(600ms)
   tab.key_up("down")
-  at_release = ice_left(tab)
+  at_release = water_count(tab).ice
   wait(200ms)
-  soon_after = ice_left(tab)
+  soon_after = water_count(tab).ice
   wait(200ms)
-  expect soon_after < at_release and ice_left(tab) >= soon_after
-}
-
-fn ice_left(tab: BrowserTab) -> Int {
-  count = tab.texts(css(".water-count"))[0].replace(",", "")
-  count.cut(' ').0.to_int() else panic("the count starts with the ice")
+  expect soon_after < at_release and water_count(tab).ice >= soon_after
 }
 
 fn is_home(tab: BrowserTab) -> Bool { tab.has_text(role(:status), "lick again") }
@@ -248,7 +243,7 @@ test "an arrow begins the day at once, even with a press waiting, and by dayligh
   tab.click("Keep licking")
   wait(200ms)
   hold_at(tab, 262.0, 300.0)
-  before = ice_left(tab)
+  before = water_count(tab).ice
   wait(200ms)
-  expect ice_left(tab) < before
+  expect water_count(tab).ice < before
 }

@@ -3,7 +3,7 @@ import random
 import test_tabs { BrowserTab, css, wait }
 import ./earlier_visit { remember, unlock }
 import ./helpers { is_in_view, let_day_pass, open_phone }
-import ./rules/player { Player, champion, played, woken_after }
+import ./rules/player { Player, champion, loser, played, woken_after }
 import ./rules/snapshot { Snapshot }
 
 with test_tabs
@@ -77,7 +77,7 @@ test "so does a two-day win in any window" {
 
 test "so does a third evening that's lost in any window" {
   set_time_limit(5m)
-  loss = played(1, Player { lets_go_at_degrees: 37 }, 3)
+  loss = played(1, loser(), 3)
   expect_in_every_window(Snapshot(1, loss), "Búri sleeps on")
 }
 

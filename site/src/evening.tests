@@ -1,52 +1,33 @@
 import test_tabs { BrowserTab, becomes_true, css, role, wait }
 import ./earlier_visit { show_evening }
 import ./helpers {
-  begin_day, color_at, hold_at, is_in_view, let_day_pass, open_phone, open_slow_game, point_at,
+  begin_day, color_at, hold_at, is_in_view, let_day_pass, open_phone, open_slow_game, portraits,
   wake_him,
 }
 import ./rules/carving { carved, cell_at, is_among }
 import ./rules/god { Part }
-import ./rules/player { Player, nearly_free, played, woken_after }
-import ./rules/saga { Saga }
+import ./rules/player { Player, loser, nearly_free, played, woken_after }
 import ./rules/snapshot { Snapshot }
 import ./rules/terrain { Terrain }
 import ./twin { Twin }
 
 with test_tabs
 
-// Makes the same moves on the page, by its pointer, as in a game that only the test can see.
-fn play_day(tab: BrowserTab, edit shadow: Saga, edit player: Player) {
-  var is_down = false
-  while shadow.phase != :night {
-    intent = player.decide(shadow.world)
-    if intent is :reach(target) { point_at(tab, target.pixels().x, target.pixels().y) }
-    if is_down != (intent is :reach(_)) {
-      is_down = not is_down
-      if is_down { tab.pointer_down() } else { tab.pointer_up() }
-    }
-
-    wait(250ms)
-    for _ in 0..15 { shadow.tick(intent) }
-  }
-
-  if is_down { tab.pointer_up() }
-}
-
 test "a good player frees the god, and each evening's figures are the rules' own" {
   set_time_limit(10m)
-  tab = open_slow_game()
-  var shadow = Saga(Terrain(1).world()), player = Player { drains: Terrain(1).hollows }
+  var twin = Twin.in_small_window(), player = Player { drains: Terrain(1).hollows }
+  tab = copy twin.tab
   loop {
-    play_day(tab, edit shadow, edit player)
+    twin.play_until_evening(edit player)
     wait(1s)
-    captions = shadow.portraits.map(it => "Day {it.day}: {it.percent}%")
-    expect tab.texts(css("figure:not(.unpainted)")) == captions
-    glacier = copy shadow.portraits[shadow.day - 1].glacier
+    captions = twin.saga.portraits.map(it => "Day {it.day}: {it.percent}%")
+    expect portraits(tab) == captions
+    glacier = copy twin.saga.portraits[twin.saga.day - 1].glacier
     parts = Part.all.map(part => "{part.name} {god.percent_of_part(part, glacier)}%")
     expect tab.texts(css(".parts .gauge")).sorted() == parts.sorted()
-    if shadow.is_over() { break }
-    shadow.sleep()
-    begin_day(tab, shadow.day)
+    if twin.saga.is_over() { break }
+    twin.saga.sleep()
+    begin_day(tab, twin.saga.day)
   }
 
   expect tab.texts(css("h2")) == ["Búri is free!"]
@@ -64,12 +45,12 @@ test "an evening says what he needs while he's asleep, and what became of him on
   set_time_limit(5m)
   tab = open_slow_game()
   for days in 1..=2 {
-    show_evening(tab, Snapshot(1, played(1, Player { lets_go_at_degrees: 37 }, days)))
+    show_evening(tab, Snapshot(1, played(1, loser(), days)))
     expect verdict(tab)
       == ["He wakes when 90% of him is showing. Tonight the pools will freeze wherever they lie."]
   }
 
-  show_evening(tab, Snapshot(1, played(1, Player { lets_go_at_degrees: 37 }, 3)))
+  show_evening(tab, Snapshot(1, played(1, loser(), 3)))
   expect verdict(tab) == [
     "He wakes when 90% of him is showing. Meltwater that has nowhere to go freezes over him again, so drain it early.",
   ]

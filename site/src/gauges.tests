@@ -1,16 +1,8 @@
-import test_tabs { BrowserTab, becomes_true, css, role, wait }
-import ./helpers { color_at, hold_at, is_pink, open_game }
+import test_tabs { becomes_true, css, role, wait }
+import ./helpers { Count, color_at, hold_at, open_game, water_count }
 import ./rules/terrain { Terrain }
 
 with test_tabs
-
-fn water_figures(tab: BrowserTab) -> List<Int> {
-  tab.texts(css(".water-count"))[0]
-    .replace(",", "")
-    .words()
-    .list()
-    .filter_map(word => word.to_int())
-}
 
 test "the gauges count down the day, and follow the tongue's warmth out and back" {
   set_time_limit(120s)
@@ -31,15 +23,15 @@ test "ice turns to water and back, and the total that's shown stays the same" {
   set_time_limit(120s)
   total = 12 * Terrain(1).world().glacier.cells.count(cell => cell.ice > 0)
   tab = open_game()
-  expect water_figures(tab) == [total, 0, total]
+  expect water_count(tab) == Count { ice: total, water: 0, total }
   hold_at(tab, 200.0, 400.0)
   wait(2s)
-  melted = water_figures(tab)[1]
-  expect melted > 500 and water_figures(tab) == [total - melted, melted, total]
+  melted = water_count(tab).water
+  expect melted > 500 and water_count(tab) == Count { ice: total - melted, water: melted, total }
   tab.pointer_up()
   wait(4s)
-  left = water_figures(tab)[1]
-  expect left < melted and water_figures(tab) == [total - left, left, total]
+  left = water_count(tab).water
+  expect left < melted and water_count(tab) == Count { ice: total - left, water: left, total }
 }
 
 test "the stretch in a cold pocket turns blue, then sticks, and is breathed free" {

@@ -3,10 +3,10 @@ import random
 import test_tabs { BrowserTab, css, wait }
 import ./earlier_visit { remember, unlock, show_evening }
 import ./helpers {
-  begin_day, hold_at, let_day_pass, open_slow_game, saved_picture, tally, wake_him,
+  begin_day, hold_at, let_day_pass, open_slow_game, portraits, saved_picture, tally, wake_him,
 }
 import ./rules/old_page
-import ./rules/player { Player, champion, nearly_free, played, woken_after }
+import ./rules/player { Player, champion, loser, nearly_free, played, woken_after }
 import ./rules/snapshot { Snapshot }
 
 with test_tabs
@@ -25,8 +25,6 @@ fn states(tab: BrowserTab) -> List<Text> {
       else ""
   )
 }
-
-fn portraits(tab: BrowserTab) -> List<Text> { tab.texts(css("figure:not(.unpainted)")) }
 
 test "a new browser's map has glacier 1 open and eight locked, each with its own picture" {
   set_time_limit(5m)
@@ -106,7 +104,7 @@ test "leaving in the middle of a day asks, and loses only that day" {
 test "a game that's over has its portraits kept, and choosing it shows its last evening" {
   set_time_limit(5m)
   win = played(2, champion(2), 3)
-  loss = played(3, Player { lets_go_at_degrees: 37 }, 3)
+  loss = played(3, loser(), 3)
   remember([Snapshot(3, loss), Snapshot(2, win), Snapshot(1, played(1, Player {}, 1))])
   tab = open_slow_game()
   for (number, saga, headline) in [(2, win, "Búri is free!"), (3, loss, "Búri sleeps on")] {

@@ -73,6 +73,22 @@ pub fn agree_to_start_over(tab: BrowserTab) {
 // The time and the freezes, as the header or the dialog shows them.
 pub fn tally(tab: BrowserTab, place: Str) -> List<Text> { tab.texts(css("{place} .tally dd"))[..2] }
 
+// The captions of the portraits that an evening shows.
+pub fn portraits(tab: BrowserTab) -> List<Text> { tab.texts(css("figure:not(.unpainted)")) }
+
+// The whole numbers in a reading, such as "38 °C" or "73,096 ice + 440 water".
+pub fn numbers_in(reading: Str) -> List<Int> {
+  reading.replace(",", "").words().list().filter_map(word => word.to_int())
+}
+
+pub data Count { ice: Int, water: Int, total: Int }
+
+// The count below the picture.
+pub fn water_count(tab: BrowserTab) -> Count {
+  [ice, water, total] = numbers_in(tab.texts(css(".water-count"))[0]) else panic("it has three")
+  Count { ice, water, total }
+}
+
 // Goes on from the evening of `nearly_free`, and wakes him after so many ticks of day 2.
 pub fn wake_him(tab: BrowserTab, ticks: Int, pause: Duration = 0s) {
   (place, lick_ticks) = last_lick(ticks)

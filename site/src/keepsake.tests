@@ -1,7 +1,7 @@
 import test_tabs
 import ./earlier_visit { show_evening }
 import ./helpers { open_slow_game, saved_picture }
-import ./rules/player { Player, champion, played }
+import ./rules/player { champion, loser, played }
 import ./rules/snapshot { Snapshot }
 
 with test_tabs
@@ -12,7 +12,7 @@ fn size_of(png: [u8]) -> (u32?, u32?) { (png.be32(16), png.be32(20)) }
 test "the saved picture is named for its glacier, and a win's is taller by a row" {
   set_time_limit(5m)
   tab = open_slow_game()
-  show_evening(tab, Snapshot(1, played(1, Player { lets_go_at_degrees: 37 }, 3)))
+  show_evening(tab, Snapshot(1, played(1, loser(), 3)))
   expect size_of(saved_picture(tab)) == (1240, 1000)
 
   show_evening(tab, Snapshot(9, played(9, champion(9), 3)))

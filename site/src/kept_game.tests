@@ -1,7 +1,8 @@
 import test_tabs { BrowserTab, css, wait }
 import ./earlier_visit { remember }
 import ./helpers {
-  agree_to_start_over, begin_day, hold_at, let_day_pass, open_slow_game, saved_picture, tally,
+  agree_to_start_over, begin_day, hold_at, let_day_pass, open_slow_game, portraits, saved_picture,
+  tally,
 }
 import ./rules/player { Player, champion, played }
 import ./rules/terrain { Terrain }
@@ -14,8 +15,6 @@ fn evening(number: GlacierNumber, day: Int) -> Snapshot {
 }
 
 fn win(number: GlacierNumber) -> Snapshot { Snapshot(number, played(number, champion(number), 3)) }
-
-fn portraits(tab: BrowserTab) -> List<Text> { tab.texts(css("figure:not(.unpainted)")) }
 
 fn is_evening_of(tab: BrowserTab, number: GlacierNumber) -> Bool {
   tab.has_text(css("dialog.evening"), "Glacier {number}:")
@@ -48,7 +47,7 @@ fn lick_until_evening(edit twin: Twin, x: F64, y: F64) {
 
 test "a reload goes back to the latest evening, and the game goes on as if there had been none" {
   set_time_limit(10m)
-  var twin = Twin { tab: open_slow_game(), saga: Saga(Terrain(1).world()) }
+  var twin = Twin.in_small_window()
   tab = copy twin.tab
   lick_for(tab, 10s)
   expect not is_untouched(tab, 1)
@@ -250,7 +249,7 @@ test "dropping a game leaves it open in another tab" {
 
 test "an evening keeps its time and its freezes, which don't count after sunset" {
   set_time_limit(10m)
-  var twin = Twin { tab: open_slow_game(), saga: Saga(Terrain(1).world()) }
+  var twin = Twin.in_small_window()
   tab = copy twin.tab
   pocket = Terrain(1).cold_pockets[0].middle
   twin.hold_at(pocket.x, pocket.y)

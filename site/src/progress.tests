@@ -2,7 +2,7 @@ import test_tabs { BrowserTab, css, open_blank_tab }
 import ./earlier_visit { show_evening }
 import ./helpers { open_slow_game, stars_shown, tally, wake_him }
 import ./rules/old_page
-import ./rules/player { Player, nearly_free, played, woken_after }
+import ./rules/player { loser, nearly_free, played, woken_after }
 import ./rules/snapshot { Snapshot }
 
 with test_tabs
@@ -15,7 +15,7 @@ fn win(seconds: Int, freezes: Size) -> Snapshot {
   Snapshot { ..Snapshot(1, woken_after(60 * seconds)), freezes }
 }
 
-fn loss() -> Snapshot { Snapshot(1, played(1, Player { lets_go_at_degrees: 37 }, 3)) }
+fn loss() -> Snapshot { Snapshot(1, played(1, loser(), 3)) }
 
 test "a record gathers the stars of every win and the best time, and a loss leaves it alone" {
   set_time_limit(10m)

@@ -1,7 +1,7 @@
 import random
 import test_tabs { BrowserTab, becomes_true, css, wait }
 import ./earlier_visit { show_evening }
-import ./helpers { agree_to_start_over, hold_at, open_slow_game, point_at }
+import ./helpers { agree_to_start_over, hold_at, numbers_in, open_slow_game, point_at }
 import ./rules/advice { Advice }
 import ./rules/glacier { Cell, Chill, Glacier }
 import ./rules/grid { Point, Vector, vector }
@@ -21,10 +21,12 @@ data Frame { sentence: Text, degrees: Int, tenths: Int }
 fn read_frame(tab: BrowserTab) -> Frame {
   [degrees, tenths, sentence] = tab.texts(css(".warmth dd, .tally div:first-child dd, .advice"))
     else panic("the page shows those three")
-  Frame { sentence, degrees: number_in(degrees), tenths: number_in(tenths.replace(".", "")) }
+  Frame {
+    sentence,
+    degrees: numbers_in(degrees)[0],
+    tenths: numbers_in(tenths.replace(".", ""))[0],
+  }
 }
-
-fn number_in(reading: Str) -> Int { reading.cut(' ').0.to_int() else panic("it's a number") }
 
 // Drags the held pointer round the corners, at two seconds a leg and five frames a second. It lets
 // go at `lets_go_at` °C, and presses again at 36 °C.

@@ -1,4 +1,4 @@
-// Evenings whose ice is cut to a shape that a test needs.
+// Glaciers and evenings whose ice is cut to a shape that a test needs.
 import ./designs { GlacierNumber }
 import ./glacier { Cell, Glacier, capacity }
 import ./grid { CellId, cell_count, columns }
@@ -6,6 +6,8 @@ import ./saga { Saga }
 import ./snapshot { KeptPortrait, Snapshot, pack }
 import ./terrain { Terrain }
 import ./god
+
+pub fn open_air() -> Glacier { Glacier(_ => Cell {}) }
 
 pub fn cell_at(column: Int, row: Int) -> CellId { row * columns + column }
 

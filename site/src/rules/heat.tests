@@ -1,11 +1,10 @@
+import ./carving { open_air }
 import ./glacier { Cell }
 
 // Its beads are in columns 5, 7, 10, 12 and 15.
 fn short_tongue() -> Tongue {
   var tongue = Tongue(Point { x: 400, y: 400 })
-  for x in [600, 800, 1000, 1200] {
-    expect tongue.extend(Point { x, y: 400 }, Glacier(_ => Cell {}))
-  }
+  for x in [600, 800, 1000, 1200] { expect tongue.extend(Point { x, y: 400 }, open_air()) }
 
   tongue
 }
@@ -22,7 +21,7 @@ test "a cold pocket or a pool chills just the stretch that lies in it" {
 }
 
 test "melting chills the tip, and breath warms from the mouth" {
-  air = Glacier(_ => Cell {})
+  air = open_air()
   expect gains(short_tongue(), air, true, 0)[..5] == [-48, -44, -40, -36, 900]
   expect gains(short_tongue(), air, false, 3)[..5] == [-24, -24, 250, 250, 900]
 }

@@ -1,8 +1,7 @@
+import ./carving { open_air }
 import ./glacier { Cell }
 
 const mouth = Point { x: 1000, y: 1000 }
-
-fn open_air() -> Glacier { Glacier(_ => Cell {}) }
 
 fn led_through(targets: [(grid.X, grid.Y)]) -> Tongue {
   air = open_air()

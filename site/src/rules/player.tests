@@ -44,6 +44,9 @@ pub fn Player.decide(edit self, world: World) -> Intent {
   :reach(grid.center(nearest.cell))
 }
 
+// A player who loses, and never freezes. It lets go as soon as the tongue has cooled by a degree.
+pub fn loser() -> Player { Player { lets_go_at_degrees: 37 } }
+
 // A player who wins under par and never freezes. These were picked from the best of many random
 // routes. Any change to how ice melts sends them another way, and they have to be found again.
 pub table champion(number: GlacierNumber) -> Player {

@@ -1,4 +1,4 @@
-import ./player { Player, played, woken_after }
+import ./player { loser, played, woken_after }
 import ./snapshot { Snapshot }
 import ./terrain { Terrain }
 
@@ -19,7 +19,7 @@ test "a freeze costs its star, and so does not knowing" {
 
 test "no other evening earns anything, even with no freeze" {
   for days in 1..=3 {
-    saga = played(1, Player { lets_go_at_degrees: 37 }, days)
+    saga = played(1, loser(), days)
     expect saga.freezes == 0 and earned(1, saga) is none
   }
 }

@@ -1,8 +1,7 @@
+import ./carving { open_air }
 import ./glacier { Cell }
 
 fn at(x: grid.X, y: grid.Y) -> Point { Point { x, y } }
-
-fn open_air() -> Glacier { Glacier(_ => Cell {}) }
 
 fn laid_along(places: [Point]) -> Tongue {
   var tongue = Tongue(places[0])
