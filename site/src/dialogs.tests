@@ -1,9 +1,9 @@
 // What the help and the evenings show as they open, in windows from 320 by 568 up.
 import random
 import test_tabs { BrowserTab, css, wait }
-import ./earlier_visit { remember, unlock }
+import ./earlier_visit { evening_of, remember, unlock, winning_evening }
 import ./helpers { is_in_view, let_day_pass, open_phone }
-import ./rules/player { Player, champion, loser, played, woken_after }
+import ./rules/player { loser, played, woken_after }
 import ./rules/snapshot { Snapshot }
 
 with test_tabs
@@ -67,7 +67,7 @@ fn expect_in_every_window(evening: Snapshot, headline: Str, by_scrolling: [Str] 
 
 test "a first evening opens with its portrait, its headline and its main button in any window" {
   set_time_limit(5m)
-  expect_in_every_window(Snapshot(1, played(1, Player {}, 1)), "The first day ends")
+  expect_in_every_window(evening_of(1, 1), "The first day ends")
 }
 
 test "so does a two-day win in any window" {
@@ -83,7 +83,7 @@ test "so does a third evening that's lost in any window" {
 
 test "so does the ending in any window, and its stars out of 27 can be scrolled to" {
   set_time_limit(5m)
-  win = Snapshot(9, played(9, champion(9), 3))
+  win = winning_evening(9)
   expect win.portraits.size == 3
   expect_in_every_window(win, "Búri is free!", [".ending b", ".earned"])
 }

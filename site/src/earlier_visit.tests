@@ -2,7 +2,17 @@
 import json
 import test_tabs { BrowserTab, open_blank_tab, wait }
 import ./rules/designs { GlacierNumber }
+import ./rules/player { Player, champion, played }
 import ./rules/snapshot { Snapshot }
+
+// The evening that a plain player reaches on that day.
+pub fn evening_of(number: GlacierNumber, day: Int) -> Snapshot {
+  Snapshot(number, played(number, Player {}, day))
+}
+
+pub fn winning_evening(number: GlacierNumber) -> Snapshot {
+  Snapshot(number, played(number, champion(number), 3))
+}
 
 pub fn unlock(tab: BrowserTab, number: GlacierNumber) {
   tab.store(:local, "journey/open/{number}", "true")

@@ -1,7 +1,9 @@
 import test_tabs {
   BoundingBox, BrowserTab, TestColor, becomes_true, css, open_blank_tab, open_tab, wait,
 }
+import ./rules/designs { GlacierNumber }
 import ./rules/player { last_lick }
+import ./rules/terrain { Terrain }
 
 pub fn stage() -> Text { css("#stage") }
 
@@ -59,6 +61,12 @@ pub fn begin_day(tab: BrowserTab, day: Int) {
   wait(500ms)
 }
 
+pub fn lick_for(tab: BrowserTab, time: Duration) {
+  hold_at(tab, 290.0, 480.0)
+  wait(time)
+  tab.pointer_up()
+}
+
 pub fn let_day_pass(tab: BrowserTab) {
   tab.key_down("right")
   wait(500ms)
@@ -72,6 +80,17 @@ pub fn agree_to_start_over(tab: BrowserTab) {
 
 // The time and the freezes, as the header or the dialog shows them.
 pub fn tally(tab: BrowserTab, place: Str) -> List<Text> { tab.texts(css("{place} .tally dd"))[..2] }
+
+pub fn is_evening_of(tab: BrowserTab, number: GlacierNumber) -> Bool {
+  tab.has_text(css("dialog.evening"), "Glacier {number}:")
+}
+
+pub fn is_untouched(tab: BrowserTab, number: GlacierNumber) -> Bool {
+  total = Terrain(number).world().glacier.units().with_commas()
+  tab.count(css("dialog")) == 0
+    and tab.texts(css(".daylight")) == ["The first day 40 s"]
+    and tab.texts(css(".water-count")) == ["{total} ice + 0 water = {total} units"]
+}
 
 // The captions of the portraits that an evening shows.
 pub fn portraits(tab: BrowserTab) -> List<Text> { tab.texts(css("figure:not(.unpainted)")) }
@@ -113,6 +132,28 @@ pub fn saved_picture(tab: BrowserTab) -> List<u8> {
   tab.click("Save the portraits")
   expect becomes_true(10s, () => tab.downloads().size > earlier)
   tab.downloads()[earlier].body
+}
+
+pub fn open_map(tab: BrowserTab) {
+  if tab.count(css("dialog")) == 0 { tab.press("p") }
+  tab.click("Map")
+  wait(250ms)
+}
+
+pub fn map_place(number: Int) -> Text { css(".map li:nth-child({number}) button") }
+
+pub fn map_states(tab: BrowserTab) -> List<Text> {
+  tab.texts(css(".place")).map(
+    text => ["Locked", "Game waiting", "Portraits kept"].first_where(it => text.ends_with(it))
+      else ""
+  )
+}
+
+pub fn visit_glacier_two_and_return(tab: BrowserTab) {
+  for number in [2, 1] {
+    open_map(tab)
+    tab.click(map_place(number))
+  }
 }
 
 pub fn open_phone() -> BrowserTab {

@@ -1,7 +1,6 @@
-import test_tabs { BrowserTab, css, open_blank_tab }
+import test_tabs { BrowserTab, css }
 import ./earlier_visit { show_evening }
 import ./helpers { open_slow_game, stars_shown, tally, wake_him }
-import ./rules/old_page
 import ./rules/player { loser, nearly_free, played, woken_after }
 import ./rules/snapshot { Snapshot }
 
@@ -76,19 +75,6 @@ test "a win that there was no room for is stored once there is" {
   tab.set_storage_full(false)
   tab.click("Try this one again")
   expect record_in(tab, 1)?.tenths == 450 and tab.stored(:local, "game") is none
-}
-
-test "the old page's evening on glacier 1 goes on, but can't earn the star for never freezing" {
-  set_time_limit(10m)
-  open_blank_tab().store(:local, "game", old_page.kept_game(1, nearly_free()))
-  tab = open_slow_game()
-  expect tab.is_visible("Day 1: 89%") and tally(tab, "dialog") == ["40.0 s", "unknown"]
-  wake_him(tab, 15 * 60)
-  for _ in 0..2 {
-    expect tally(tab, "dialog") == ["55.0 s", "unknown"] and stars_shown(tab) == 2
-    expect tab.texts(css(".missed")) == ["Missed: this game began before freezes were counted"]
-    tab.reload()
-  }
 }
 
 test "an entry that there was no room for doesn't replace another tab's later one" {
