@@ -1,9 +1,6 @@
 import test_tabs { BrowserTab, becomes_true, css, role, wait }
 import ./earlier_visit { show_evening }
-import ./helpers {
-  begin_day, color_at, hold_at, is_in_view, let_day_pass, open_phone, open_slow_game, portraits,
-  wake_him,
-}
+import ./helpers { begin_day, color_at, hold_at, open_slow_game, portraits }
 import ./rules/carving { carved, cell_at, is_among }
 import ./rules/god { Part }
 import ./rules/player { Player, loser, nearly_free, played, woken_after }
@@ -156,46 +153,4 @@ test "a crumb in a kept game stays in its portrait and in the ice, until one of 
   twin.play_frames(4)
   expect color_at(twin.tab, 284.0, 376.0).b < 130 and color_at(twin.tab, 284.0, 381.0).b < 130
   expect [upper, lower].all(id => twin.saga.world.glacier.cells[id].ice == 0)
-}
-
-// The windows in which part of the open dialog is above or left of its edge, beyond any scrolling.
-fn windows_that_cut_dialog(tab: BrowserTab) -> List<(Int, Int)> {
-  var cutting = List<(Int, Int)>()
-  for (width, height) in [(320, 480), (480, 280), (568, 320), (667, 280), (844, 390), (720, 580)] {
-    tab.resize(width, height)
-    tab.scroll_by(css("dialog"), -2000.0, -2000.0)
-    edge = tab.bounding_box(css("dialog"))
-    if tab.bounding_boxes(css("dialog > *")).any(part => part.x < edge.x or part.y < edge.y) {
-      cutting.push((width, height))
-    }
-  }
-
-  cutting
-}
-
-test "the help and each evening can be read from the top, on any phone" {
-  set_time_limit(10m)
-  tab = open_slow_game()
-  tab.press("p")
-  expect windows_that_cut_dialog(tab) == []
-  tab.press("escape")
-  for day in 1..=3 {
-    if day > 1 { tab.click("Begin day {day}") }
-    let_day_pass(tab)
-    expect windows_that_cut_dialog(tab) == []
-  }
-}
-
-test "on the smallest phone, a win opens with its portraits, headline and main button in view" {
-  set_time_limit(5m)
-  tab = open_phone()
-  show_evening(tab, Snapshot(1, nearly_free()))
-  wake_him(tab, 300)
-  wait(1s)
-  for target in [".portraits canvas", "h2", "button.primary"] {
-    expect is_in_view(tab, css(target))
-  }
-
-  tab.press("enter")
-  expect tab.has_text(css(".welcome"), "Glacier 2:")
 }

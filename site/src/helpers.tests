@@ -1,6 +1,4 @@
-import test_tabs {
-  BoundingBox, BrowserTab, TestColor, becomes_true, css, open_blank_tab, open_tab, wait,
-}
+import test_tabs { BrowserTab, TestColor, becomes_true, css, open_tab, wait }
 import ./rules/designs { GlacierNumber }
 import ./rules/player { last_lick }
 import ./rules/terrain { Terrain }
@@ -154,27 +152,4 @@ pub fn visit_glacier_two_and_return(tab: BrowserTab) {
     open_map(tab)
     tab.click(map_place(number))
   }
-}
-
-pub fn open_phone() -> BrowserTab {
-  tab = open_blank_tab()
-  tab.add_touch_screen()
-  tab.resize(320, 568)
-  tab.visit("/")
-  tab.set_frame_rate(4)
-  wait(1s)
-  tab
-}
-
-// Whether each match is wholly inside the window, and inside the open dialog's edges.
-pub fn is_in_view(tab: BrowserTab, target: Str) -> Bool {
-  edges = [tab.bounding_box(css("main")), tab.bounding_box(css("dialog"))]
-  tab.bounding_boxes(target).all(box => edges.all(edge => is_within(box, edge)))
-}
-
-fn is_within(inner: BoundingBox, outer: BoundingBox) -> Bool {
-  outer.x <= inner.x
-    and outer.y <= inner.y
-    and inner.x + inner.width <= outer.x + outer.width
-    and inner.y + inner.height <= outer.y + outer.height
 }

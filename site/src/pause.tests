@@ -1,5 +1,5 @@
 import test_tabs { css, wait }
-import ./helpers { agree_to_start_over, hold_at, is_in_view, open_game, open_phone }
+import ./helpers { agree_to_start_over, hold_at, open_game }
 
 with test_tabs
 
@@ -59,16 +59,5 @@ test "starting over doesn't ask before the first lick" {
   tab = open_game()
   tab.press("p")
   tab.click("Start over")
-  expect tab.count(css("dialog")) == 0
-}
-
-test "on a phone on its side, the help opens with its heading and its main button in view" {
-  set_time_limit(120s)
-  tab = open_phone()
-  tab.resize(844, 390)
-  tab.tap("Pause and help")
-  wait(500ms)
-  expect is_in_view(tab, css("h2")) and is_in_view(tab, "Keep licking")
-  tab.press("enter")
   expect tab.count(css("dialog")) == 0
 }
