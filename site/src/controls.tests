@@ -2,8 +2,8 @@ import random
 import test_tabs { BrowserTab, css, role, wait }
 import ./earlier_visit { unlock, show_evening }
 import ./helpers {
-  agree_to_start_over, color_at, hold_at, is_pink, on_screen, open_game, open_slow_game, point_at,
-  stage, tally, water_count,
+  agree_to_start_over, color_at, hold_at, is_pink, map_place, on_screen, open_game, open_slow_game,
+  point_at, stage, tally, water_count,
 }
 import ./rules/designs { design }
 import ./rules/player { nearly_free, woken_after }
@@ -107,6 +107,10 @@ test "on a phone a second finger doesn't take the tongue, and an interrupted tou
   expect not is_pink(color_at(tab, 600.0, 200.0))
 }
 
+fn show_first_evening(tab: BrowserTab) { show_evening(tab, Snapshot(1, nearly_free())) }
+
+fn show_win(tab: BrowserTab) { show_evening(tab, Snapshot(1, woken_after(3300))) }
+
 // The second press comes 150 ms after the first, on whatever is there by then.
 fn press_twice(tab: BrowserTab, target: Str, is_by_finger: Bool) {
   button = tab.bounding_box(target)
@@ -125,12 +129,12 @@ test "a double click or tap on the button that brings a dawn doesn't begin the d
   set_time_limit(5m)
   tab = open_slow_game()
   for is_by_finger in [false, true] {
-    show_evening(tab, Snapshot(1, nearly_free()))
+    show_first_evening(tab)
     press_twice(tab, "Begin day 2", is_by_finger)
     expect tally(tab, "header")[0] == "40.0 s" and tab.has_text(role(:status), "first lick")
   }
 
-  show_evening(tab, Snapshot(1, woken_after(3300)))
+  show_win(tab)
   press_twice(tab, "Next glacier", false)
   expect tally(tab, "header")[0] == "0.0 s" and tab.has_text(css(".welcome"), "Glacier 2:")
   expect tab.texts(role(:status)) == [design(2).news]
@@ -151,48 +155,87 @@ type WayOut =
   | map_from_pause
   | agree_to_leave
 
-fn close_on_dawn(tab: BrowserTab, way: WayOut) {
+fn pause_at_second_dawn(tab: BrowserTab) {
+  show_first_evening(tab)
+  tab.click("Begin day 2")
+  wait(1s)
+  tab.press("p")
+}
+
+fn pause_during_second_day(tab: BrowserTab) {
+  show_first_evening(tab)
+  tab.click("Begin day 2")
+  tab.key_down("up")
+  wait(1s)
+  tab.press("p")
+  tab.key_up("up")
+}
+
+fn choose_glacier_two(tab: BrowserTab) {
   unlock(tab, 2)
-  is_won = way is :next_glacier | :try_again
-  show_evening(tab, Snapshot(1, if is_won { woken_after(3300) } else { nearly_free() }))
-  if not is_won and way is not :begin_day | :enter_key | :map_from_evening {
-    tab.click("Begin day 2")
-    if way is :agree_to_start_over | :agree_to_leave { tab.key_down("up") }
-    wait(1s)
-    tab.press("p")
-    if way is :agree_to_start_over | :agree_to_leave { tab.key_up("up") }
-  }
+  tab.click("Map")
+  tab.click(map_place(2))
+}
 
-  if way == :start_over {
-    tab.click("Start over")
-    agree_to_start_over(tab)
-    wait(1s)
-    tab.press("p")
-  }
-
-  tab.set_frame_rate(10)
+// Each story starts in a new game, and ends at the moment that its dialog closes.
+fn close_on_dawn(tab: BrowserTab, way: WayOut) {
   match way {
-    :begin_day => tab.click("Begin day 2")
-    :enter_key => tab.press("enter")
-    :next_glacier => tab.click("Next glacier")
-    :try_again => tab.click("Try this one again")
-    :keep_licking => tab.click("Keep licking")
-    :escape => tab.press("escape")
+    :begin_day => {
+      show_first_evening(tab)
+      tab.click("Begin day 2")
+    }
+    :enter_key => {
+      show_first_evening(tab)
+      tab.press("enter")
+    }
+    :next_glacier => {
+      show_win(tab)
+      tab.click("Next glacier")
+    }
+    :try_again => {
+      show_win(tab)
+      tab.click("Try this one again")
+    }
+    :map_from_evening => {
+      show_first_evening(tab)
+      choose_glacier_two(tab)
+    }
+    :keep_licking => {
+      pause_at_second_dawn(tab)
+      tab.click("Keep licking")
+    }
+    :escape => {
+      pause_at_second_dawn(tab)
+      tab.press("escape")
+    }
     :click_outside => {
+      pause_at_second_dawn(tab)
       tab.point_at(css("dialog"), -20.0, 20.0)
       tab.pointer_down()
       tab.pointer_up()
     }
-    :start_over | :agree_to_start_over => tab.click("Start over")
-    :map_from_evening | :map_from_pause | :agree_to_leave => {
-      tab.click("Map")
-      tab.click(css(".map li:nth-child(2) button"))
+    :start_over => {
+      tab.press("p")
+      tab.click("Start over")
+    }
+    :agree_to_start_over => {
+      pause_during_second_day(tab)
+      tab.click("Start over")
+      agree_to_start_over(tab)
+    }
+    :map_from_pause => {
+      pause_at_second_dawn(tab)
+      choose_glacier_two(tab)
+    }
+    :agree_to_leave => {
+      pause_during_second_day(tab)
+      choose_glacier_two(tab)
+      tab.click("Leave")
     }
   }
 
-  if way == :agree_to_start_over { agree_to_start_over(tab) }
-  if way == :agree_to_leave { tab.click("Leave") }
   expect tab.count(css("dialog")) == 0
+  tab.set_frame_rate(10)
 }
 
 fn dawn(tab: BrowserTab) -> List<Text> { tab.texts(css("header .tally, .welcome, .advice")) }
