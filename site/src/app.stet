@@ -34,7 +34,7 @@ claim never uses World.rest except [Saga.sleep]
 claim never uses Glacier.pour except [meltwater.flow]
 
 // Ice forms only where it's claimed to be as thick as the old.
-claim never uses Glacier.freeze except [world.refreeze]
+claim never uses Glacier.freeze except [meltwater.refreeze]
 
 // Nothing else changes what the browser keeps.
 claim never uses Storage.set except [

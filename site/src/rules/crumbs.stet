@@ -1,11 +1,60 @@
-// Finds the crumbs: pieces of ice that are small, and that no rock holds up.
-import ./glacier { Cell, Glacier }
-import ./grid { CellId, cell_count, share_a_side }
+// Crumbs are pieces of ice that are small, and that no rock holds up. They melt when a lick cuts
+// them loose.
+import ./glacier { Cell, Glacier, capacity }
+import ./grid { CellId, Point, cell_count, share_a_side }
+import ./licking { cleared_by_lick, lick_radius, once_licked }
 
 const most_cells = 8
 
+// Melts the crumbs beside the cells that a lick has just cleared, and returns the cells that went.
+pub fn shed(edit glacier: Glacier, cleared: [CellId], tip: Point) -> List<CellId> {
+  claim glacier.units() == old glacier.units()
+  claim glacier.is_as_open_as(old glacier)
+  claim every id in 0..cell_count {
+    if is_in_crumb_by(cleared, id, old glacier.cells) and can_crumble(id, old glacier, tip) {
+      glacier.cells[id].ice == 0
+    } else {
+      glacier.cells[id] == (old glacier.cells)[id]
+    }
+  }
+
+  falling = next_to(cleared, glacier).filter(id => can_crumble(id, glacier, tip))
+  for done, id in falling {
+    invariant every i in 0..done { glacier.cells[falling[i]].ice == 0 }
+    invariant every other in 0..cell_count {
+      falling.has(other) or glacier.cells[other] == (old glacier.cells)[other]
+    }
+
+    glacier.melt(id, capacity)
+  }
+
+  falling
+}
+
+// Refrozen ice is slow even in a crumb. A tick can take its last unit, but not if the lick has just
+// taken another.
+fn can_crumble(id: CellId, glacier: Glacier, tip: Point) -> Bool {
+  cell = glacier.cells[id]
+  not cell.has_refrozen or (cell.ice == 1 and not grid.center(id).is_within(lick_radius, tip))
+}
+
+// Whether each cell that has lost ice has its center within 32 pixels of the tip, or is in a crumb
+// that the lick has cut loose.
+pub spec fn has_shed_only_crumbs(tip: Point, after: Glacier, before: Glacier) -> Bool {
+  every id in 0..cell_count {
+    if after.cells[id].ice < before.cells[id].ice {
+      grid.center(id).is_within(32 * grid.grains_per_pixel, tip) or is_cut_loose(id, tip, before)
+    }
+  }
+}
+
+// Whether a lick leaves a cell in a crumb that shares a side with a cell which it has cleared.
+pub spec fn is_cut_loose(id: CellId, tip: Point, before: Glacier) -> Bool {
+  is_in_crumb_by(cleared_by_lick(before, tip), id, once_licked(before, tip))
+}
+
 // Whether `piece` is one whole piece of ice, of eight cells or fewer, with no rock beside it.
-pub spec fn is_crumb(piece: [CellId], cells: [Cell]) -> Bool {
+spec fn is_crumb(piece: [CellId], cells: [Cell]) -> Bool {
   cells.size == cell_count
     and 1 <= piece.size <= 8
     and is_joined(piece)
@@ -37,7 +86,7 @@ spec fn is_no_support(id: CellId, piece: [CellId], cells: [Cell]) -> Bool {
 }
 
 // Whether a cell is in a crumb that shares a side with one of `cleared`.
-pub spec fn is_in_crumb_by(cleared: [CellId], id: CellId, cells: [Cell]) -> Bool {
+spec fn is_in_crumb_by(cleared: [CellId], id: CellId, cells: [Cell]) -> Bool {
   any piece: List<CellId> {
     is_crumb(piece, cells) and piece.has(id) and touches(piece, cleared)
   }
@@ -50,7 +99,7 @@ spec fn touches(piece: [CellId], cleared: [CellId]) -> Bool {
 }
 
 // The cells of each crumb that shares a side with one of `cleared`. None is listed twice.
-pub fn next_to(cleared: [CellId], glacier: Glacier) -> List<CellId> {
+fn next_to(cleared: [CellId], glacier: Glacier) -> List<CellId> {
   claim every id in result { is_in_crumb_by(cleared, id, glacier.cells) }
   claim every id in 0..cell_count {
     if is_in_crumb_by(cleared, id, glacier.cells) { result.has(id) }

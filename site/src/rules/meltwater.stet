@@ -1,6 +1,8 @@
-// How meltwater runs, and when it's ready to refreeze.
+// How meltwater runs, and how it refreezes.
 import ./glacier { Cell, Glacier, capacity, rime_units }
 import ./grid { CellId, cell_count, columns, neighbor }
+import ./licking { lick_radius }
+import ./tongue { Tongue }
 
 // Moves all the water on by one tick. Lower cells go first, to make room for those above.
 pub fn flow(edit glacier: Glacier, tick: Size) {
@@ -35,11 +37,32 @@ fn run_off(edit glacier: Glacier, id: CellId, side: Int) {
   if excess > 0 { glacier.pour(id, beside, (excess + 1) / 2) }
 }
 
+// New ice closes in right up to the tongue's body, but leaves the cells that it's lying in.
+pub fn refreeze(edit glacier: Glacier, tongue: Tongue, tick: Size) {
+  claim glacier.units() == old glacier.units()
+  claim if tongue.is_clear_of(old glacier) { tongue.is_clear_of(glacier) }
+  claim glacier.has_kept_ice_of(old glacier)
+
+  // New ice is never thinner than the old.
+  claim every id in 0..cell_count {
+    glacier.cells[id] == (old glacier.cells)[id] or glacier.cells[id].ice >= rime_units
+  }
+
+  for id in due_to_freeze(glacier, tick) {
+    invariant every other in 0..cell_count {
+      glacier.cells[other].units() == (old glacier.cells)[other].units()
+    }
+
+    is_by_the_tip = grid.center(id).is_within(lick_radius, tongue.tip())
+    if not is_by_the_tip and not tongue.overlaps(id) { glacier.freeze(id) }
+  }
+}
+
 // Each cell is looked at once in this many ticks, which is a round.
 const round_ticks = 20
 
 // The cells whose water is due to freeze on this tick.
-pub fn due_to_freeze(glacier: Glacier, tick: Size) -> List<CellId> {
+fn due_to_freeze(glacier: Glacier, tick: Size) -> List<CellId> {
   claim every id in result { glacier.cells[id].water >= rime_units }
 
   var due = List<CellId>()

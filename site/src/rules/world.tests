@@ -1,5 +1,5 @@
 import random
-import ./glacier { Ground, rime_units }
+import ./glacier { Cell, Ground, rime_units }
 
 const mouth = Point { x: 1000, y: 600 }
 
