@@ -1,7 +1,8 @@
-// The ice, the tongue and its warmth, advancing together. The page's three rules are claimed here.
+// The ice, the tongue and its warmth, advancing together. The main promises come first, as the
+// claims on World and on World.tick. The steps that prove them are in the functions further down.
 import ./bead
 import ./crumbs { has_shed_only_crumbs, is_cut_loose }
-import ./flesh { Flesh, blood_heat, blue_point, degree, fastest_cooling }
+import ./flesh { Flesh, blood_heat }
 import ./glacier { Glacier }
 import ./grid { CellId, Point, cell_count }
 import ./heat
@@ -10,6 +11,7 @@ import ./lineage
 import ./meltwater
 import ./motion
 import ./tongue { Tongue, max_beads }
+import ./warnings { counted, explain_the_cold }
 
 pub const ticks_per_second = 60
 
@@ -41,37 +43,15 @@ pub type World {
 }
   // No part of the tongue is ever in solid ice.
   claim @tongue.is_clear_of(@glacier)
-  // Each degree that a stretch has lost below the blue point has taken some ticks of warning.
+  // A frozen stretch has shown blue for over a second and a half, and it's still out to be seen.
   claim @warnings.size == max_beads
-  claim every stretch in 0..max_beads {
-    0 <= @warnings[stretch] <= @ticks
-      and @flesh.temperatures[stretch] > blue_point - fastest_cooling * @warnings[stretch]
-  }
-  // So a frozen stretch has shown blue for over a second and a half, and it's still out to be seen.
   claim every stretch in 0..max_beads {
     if @flesh.temperatures[stretch] <= 0 {
       @warnings[stretch] > ticks_per_second * 3 / 2 and @tongue.is_out(stretch)
     }
   }
-
-// Returns none if the mouth would be in the ice.
-pub fn World.new(take glacier: Glacier, mouth: Point, ticks: Size = 0) -> World? {
-  claim if result is some(world) {
-    every warning in world.warnings { warning == 0 }
-  }
-
-  if not bead.fits(mouth, glacier) { return none }
-  World { glacier, tongue: Tongue(mouth), ticks }
-}
-
-pub spec fn World.is_rested(self) -> Bool {
-  @tongue.is_home() and every temperature in @flesh.temperatures { temperature == blood_heat }
-}
-
-pub fn World.is_breathing(self) -> Bool { @breath_ticks is not none }
-
-// How many beads her breath has reached.
-pub fn World.breath_reach(self) -> Size { (@breath_ticks else 0) / breath_ticks_per_bead }
+  // That follows from this.
+  claim explain_the_cold(@warnings, @flesh, @ticks)
 
 pub fn World.tick(edit self, intent: Intent) {
   // Melting, running and freezing never change the total units of water.
@@ -84,10 +64,8 @@ pub fn World.tick(edit self, intent: Intent) {
   // Refrozen ice is slow, whatever ground it's in.
   claim is_refrozen_ice_slow(@glacier, old @glacier)
 
-  // The tongue's root stays in her mouth.
+  // The tongue's root stays in her mouth, and each bead still touches the place that it left.
   claim @tongue.beads[0] == (old @tongue.beads)[0]
-
-  // However many moves a tick makes, each bead still touches the place that it left.
   claim lineage.has_crept(@tongue.beads, old @tongue.beads)
 
   // A frozen stretch holds the tongue fast, and nothing else can keep it from coming back.
@@ -116,6 +94,44 @@ pub fn World.tick(edit self, intent: Intent) {
 
   @licked.clear()
   @puffs.retain(puff => @ticks - puff.tick < puff_ticks)
+  @obey(intent)
+  meltwater.flow(edit @glacier, @ticks)
+  meltwater.refreeze(edit @glacier, @tongue, @ticks)
+  @flesh.exchange_heat(heat.gains(@tongue, @glacier, not @licked.is_empty(), @breath_reach()))
+  @ticks += 1
+  @warnings = proof_only(counted(@warnings, @flesh, @tongue))
+  @breath_ticks = @next_breath()
+}
+
+// Returns none if the mouth would be in the ice.
+pub fn World.new(take glacier: Glacier, mouth: Point, ticks: Size = 0) -> World? {
+  claim if result is some(world) {
+    every warning in world.warnings { warning == 0 }
+  }
+
+  if not bead.fits(mouth, glacier) { return none }
+  World { glacier, tongue: Tongue(mouth), ticks }
+}
+
+// Puts the tongue away for the night.
+pub fn World.rest(edit self) {
+  claim @is_rested() and @tongue.beads[0] == (old @tongue.beads)[0]
+  claim identical(@glacier, old @glacier)
+
+  self = World { glacier: @glacier, tongue: Tongue(@tongue.beads[0]), ticks: @ticks }
+}
+
+pub spec fn World.is_rested(self) -> Bool {
+  @tongue.is_home() and every temperature in @flesh.temperatures { temperature == blood_heat }
+}
+
+pub fn World.is_breathing(self) -> Bool { @breath_ticks is not none }
+
+// How many beads her breath has reached.
+pub fn World.breath_reach(self) -> Size { (@breath_ticks else 0) / breath_ticks_per_bead }
+
+// Does what the player asks, unless the tongue is stuck or she's breathing it home.
+fn World.obey(edit self, intent: Intent) {
   if not @flesh.is_stuck() {
     if intent is :reach(target) and not @is_breathing() {
       @reach(target)
@@ -127,38 +143,9 @@ pub fn World.tick(edit self, intent: Intent) {
   proof if lineage.only_tip_moved(@tongue.beads, old @tongue.beads) {
     lineage.tip_creeps(@tongue.beads, old @tongue.beads)
   }
-
-  meltwater.flow(edit @glacier, @ticks)
-  meltwater.refreeze(edit @glacier, @tongue, @ticks)
-  @flesh.exchange_heat(heat.gains(@tongue, @glacier, not @licked.is_empty(), @breath_reach()))
-  @ticks += 1
-  @warnings = proof_only(counted(@warnings, @flesh, @tongue))
-  @breath_ticks = @next_breath()
 }
 
-// Puts the tongue away for the night.
-pub fn World.rest(edit self) {
-  claim @is_rested() and @tongue.beads[0] == (old @tongue.beads)[0]
-  claim identical(@glacier, old @glacier)
-
-  self = World { glacier: @glacier, tongue: Tongue(@tongue.beads[0]), ticks: @ticks }
-}
-
-// The warnings after one more tick. Time in the mouth doesn't count, since nobody can see it there.
-spec fn counted(warnings: [Int], flesh: Flesh, tongue: Tongue) -> List<Int> {
-  require warnings.size == max_beads
-
-  range_list(0, max_beads).map(stretch => {
-    if flesh.temperatures[stretch] > 12 * degree {
-      0
-    } else if tongue.is_out(stretch) {
-      warnings[stretch] + 1
-    } else {
-      warnings[stretch]
-    }
-  })
-}
-
+// Licks, sheds the crumbs, and moves the tongue. It claims exactly what becomes of each cell.
 fn World.reach(edit self, target: Point) {
   proved require not @flesh.is_stuck()
   claim @glacier.units() == old @glacier.units()
