@@ -1,6 +1,6 @@
 // The figures and the key that surround the picture.
 import ./game
-import ./rules/flesh { blood_heat, blue_point, degree }
+import ./rules/flesh { blood_heat, degree, is_blue }
 import ./rules/saga { day_ticks, waking_percent }
 import ./rules/world { ticks_per_second }
 import ./words
@@ -25,7 +25,7 @@ pub view Gauges() {
     />
     // This is rounded up, so that it reads 0 only when the tongue is stuck.
     <Gauge
-      kind={if @coldest <= blue_point { "warmth blue" } else { "warmth" }}
+      kind={if is_blue(@coldest) { "warmth blue" } else { "warmth" }}
       label="Coldest stretch"
       reading="{@coldest.ceil_div(degree)} °C"
       percent={100 * @coldest / blood_heat}

@@ -3,7 +3,6 @@ import browser
 import icons { Icon }
 import ./game
 import ./preferences
-import ./rules/flesh { blue_point }
 import ./rules/saga { Saga }
 import ./rules/world { World }
 
@@ -27,7 +26,7 @@ fn cue_for(saga: Saga) -> Cue? {
 
 fn licking_cue(world: World) -> Cue? {
   if world.is_breathing() { return :moo }
-  if world.flesh.coldest() <= blue_point { return :shiver }
+  if world.flesh.has_blue_stretch() { return :shiver }
   if world.licked.any(id => world.glacier.cells[id].is_old_salt()) { return :salt }
   if world.licked.is_empty() { none } else { :slurp }
 }

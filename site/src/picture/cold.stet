@@ -11,15 +11,15 @@ pub fn draw_on_ice(pen: Pen, pocket: Circle) {
 }
 
 // Where the ice is gone it's fainter, so that the god keeps his colors.
-pub fn draw_on_bare(pen: Pen, pocket: Circle, blue_stretches: [Vector]) {
+pub fn draw_on_bare(pen: Pen, pocket: Circle, paling_stretches: [Vector]) {
   whole = discs([pocket.middle], pocket.radius)
   pen.save()
   pen.global_alpha = 0.32
   fill_haze(pen, pocket, whole)
 
-  // It deepens again around a blue stretch, by steps, to what it is on the ice.
+  // It deepens by steps around a stretch that's paling, to what it is on the ice.
   pen.global_alpha = 0.2
-  for reach in 34..58 by 4 { fill_haze(pen, pocket, discs(blue_stretches, F64(reach))) }
+  for reach in 34..58 by 4 { fill_haze(pen, pocket, discs(paling_stretches, F64(reach))) }
 
   // So little haze wouldn't show in a dark tunnel. This tints only what's darker than it is.
   pen.global_alpha = 1.0

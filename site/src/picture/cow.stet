@@ -1,6 +1,5 @@
 // Draws Auðumbla, the cow. Her head has its own coordinates, with her mouth at 0, 0.
 import browser
-import ../rules/flesh { blue_point }
 import ../rules/grid { Vector, vector }
 import ../rules/terrain { mouth }
 import ../rules/world { World }
@@ -14,7 +13,7 @@ type Mood = content | worried | stuck
 
 fn mood_of(world: World) -> Mood {
   if world.flesh.is_stuck() { return :stuck }
-  if world.flesh.coldest() <= blue_point { :worried } else { :content }
+  if world.flesh.has_blue_stretch() { :worried } else { :content }
 }
 
 pub fn draw(pen: Pen, world: World, seconds: F64) {

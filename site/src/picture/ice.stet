@@ -166,10 +166,10 @@ pub fn draw(
   glacier: Glacier,
   layers: Layers,
   pockets: [Circle] = [],
-  blue_stretches: [Vector] = [],
+  paling_stretches: [Vector] = [],
 ) {
   draw_water(pen, glacier)
-  for pocket in pockets { cold.draw_on_bare(pen, pocket, blue_stretches) }
+  for pocket in pockets { cold.draw_on_bare(pen, pocket, paling_stretches) }
   ice = shape_of(glacier, cell => cell.ice > 0)
   trace(pen, "rgb(8 16 44 / 0.25)", 9.0, ice)
   pen.save()

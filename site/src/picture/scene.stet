@@ -20,13 +20,13 @@ pub fn draw(pen: Pen, saga: Saga, layers: Layers, clock: F64, is_still: Bool) {
 
   sky.draw(pen, camera, 1.0 - F64(saga.daylight_ticks_left()) / F64(day_ticks), seconds)
   ice.draw_cave(pen, layers, has_sleeper: not saga.is_god_awake())
-  blue_stretches = tongue_picture.blue_stretches(saga.world)
+  paling_stretches = tongue_picture.paling_stretches(saga.world)
   ice.draw(
     pen,
     saga.world.glacier,
     layers,
     pockets: layers.cold_pockets,
-    blue_stretches: blue_stretches,
+    paling_stretches: paling_stretches,
   )
   for pocket in layers.cold_pockets { cold.draw_snowflake(pen, pocket, seconds) }
   if not saga.is_god_awake() {

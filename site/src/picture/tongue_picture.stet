@@ -45,8 +45,8 @@ fn stretches(world: World) -> List<Stretch> {
   found
 }
 
-// Where each stretch is that has begun to turn blue.
-pub fn blue_stretches(world: World) -> List<Vector> {
+// Where each stretch is that's colder than the paling point, whether or not it's blue yet.
+pub fn paling_stretches(world: World) -> List<Vector> {
   var found = List<Vector>()
   for stretch, place in world.tongue.beads.reversed() {
     if world.flesh.temperatures[stretch] < paling_point { found.push(place.pixels()) }
@@ -87,7 +87,7 @@ pub fn draw(pen: Pen, world: World, seconds: F64) {
 fn draw_aura(pen: Pen, stretch: Stretch, is_breathed_on: Bool, seconds: F64) {
   if is_breathed_on {
     glow(pen, "255 196 84", 0.55, stretch.middle, 32.0)
-  } else if stretch.temperature <= blue_point {
+  } else if flesh.is_blue(stretch.temperature) {
     glow(pen, "225 242 255", 0.6 + 0.3 * (seconds * 12.0).sin(), stretch.middle, 30.0)
   } else {
     glow(

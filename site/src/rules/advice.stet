@@ -1,5 +1,5 @@
 // Which hint to give by daylight. What's true can change with every tick, too fast to be read.
-import ./flesh { blue_point, degree }
+import ./flesh { degree }
 import ./heat
 import ./saga { Saga, day_ticks }
 import ./world { ticks_per_second }
@@ -61,7 +61,7 @@ fn true_hint(saga: Saga) -> Hint {
 
   // As the day begins it's on its way out, so the player needn't be told to press.
   if world.tongue.is_home() and saga.phase != :daylight(day_ticks) { return :home }
-  if world.flesh.coldest() <= blue_point { return :blue }
+  if world.flesh.has_blue_stretch() { return :blue }
   if beads.any(place => heat.is_gripped(place, world.glacier)) { return :gripped }
   if beads.any(place => world.glacier.cells[place.cell()].chill > 30) { return :cold_pocket }
   :salt

@@ -9,6 +9,9 @@ pub const freezing_point = 0
 
 pub type Temperature = Int where freezing_point <= it <= blood_heat
 
+// Blue is the warning that a stretch is about to stick.
+pub fn is_blue(temperature: Temperature) -> Bool { temperature <= blue_point }
+
 // No stretch cools by more than this in a tick, however many things are chilling it. That's what
 // leaves time to see it turn blue.
 pub const fastest_cooling = 130
@@ -21,6 +24,8 @@ pub type Flesh { pub readonly temperatures: List<Temperature> }
 pub fn Flesh.new() -> Flesh { Flesh { temperatures: List.filled(max_beads, blood_heat) } }
 
 pub fn Flesh.is_stuck(self) -> Bool { @temperatures.any(it => it <= freezing_point) }
+
+pub fn Flesh.has_blue_stretch(self) -> Bool { is_blue(@coldest()) }
 
 pub fn Flesh.coldest(self) -> Temperature {
   @temperatures.min() else panic("a tongue has stretches")
