@@ -3,7 +3,7 @@ import browser
 import widgets/dialog
 import ./controls
 import ./kept_game
-import ./picture/ice { Layers }
+import ./picture/layers { Layers }
 import ./progress
 import ./rules/advice { Advice }
 import ./rules/designs { GlacierNumber }
@@ -14,11 +14,12 @@ import ./rules/terrain { Terrain }
 import ./rules/world { ticks_per_second }
 
 pub var glacier_number: GlacierNumber = progress.last_entered()
+pub live terrain = Terrain(@glacier_number)
 
 // A kept game is checked against the untouched glacier, and the layers are painted from that too.
-var first_dawn = Saga(Terrain(@glacier_number).world())
+var first_dawn = Saga(@terrain.world())
 pub var saga = kept_game.open(@glacier_number, @first_dawn.world.glacier) else @first_dawn
-pub var layers = Layers(@glacier_number, @first_dawn.world.glacier)
+pub var layers = Layers(@terrain, @first_dawn.world.glacier)
 pub var advice = Advice()
 pub var is_paused = false
 var pace = Pace()
@@ -55,9 +56,7 @@ task watch_for_blank_canvases {
   document.on_contextrestored(_ => repaint(), capture: true)
 
   // The layers aren't in the document.
-  for layer in [@layers.cave, @layers.empty_cave, @layers.frost] {
-    layer.on_contextrestored(_ => repaint())
-  }
+  for canvas in @layers.canvases { canvas.on_contextrestored(_ => repaint()) }
 }
 
 // Many canvases come back together, and one repainting does for them all.
@@ -65,7 +64,7 @@ action repaint() {
   skip if running
 
   _ = await Window.next_frame()
-  @layers = Layers(@glacier_number, @first_dawn.world.glacier)
+  @layers = Layers(@terrain, @first_dawn.world.glacier)
   @repaints += 1
 }
 
@@ -126,8 +125,8 @@ pub fn ask_to_enter(number: GlacierNumber) {
 fn enter(number: GlacierNumber) {
   progress.note_entry(number)
   @glacier_number = number
-  @first_dawn = Saga(Terrain(number).world())
-  @layers = Layers(number, @first_dawn.world.glacier)
+  @first_dawn = Saga(@terrain.world())
+  @layers = Layers(@terrain, @first_dawn.world.glacier)
   play(kept_game.open(number, @first_dawn.world.glacier) else @first_dawn)
 }
 

@@ -46,9 +46,10 @@ view Place(number: GlacierNumber) {
   // Making a glacier takes a moment, so the map opens first and the places take turns.
   fn survey(canvas: HTMLCanvasElement) {
     await sleep(20ms * number)
-    untouched = Terrain(number).world().glacier
+    terrain = Terrain(number)
+    untouched = terrain.world().glacier
     if kept_game.open(number, untouched) is some(kept) { @game_note = words.game_note(kept) }
-    if canvas.get_context("2d") is some(pen) { thumbnail.draw(pen, number, untouched) }
+    if canvas.get_context("2d") is some(pen) { thumbnail.draw(pen, terrain, untouched) }
   }
 
   <button

@@ -30,7 +30,7 @@ fn animate(canvas: HTMLCanvasElement) {
     last_frame = now
     match_screen(canvas)
     is_still = Window.matches_media("(prefers-reduced-motion: reduce)")
-    scene.draw(pen, game.saga, game.layers, now / 1000.0, is_still)
+    scene.draw(pen, game.saga, game.terrain, game.layers, now / 1000.0, is_still)
   }
 }
 

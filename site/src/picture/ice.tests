@@ -1,7 +1,9 @@
 import test_tabs { TestColor, open_blank_tab, wait }
 import ../earlier_visit { store_entry }
 import ../helpers { color_at }
+import ../rules/glacier { Cell }
 import ../rules/grid { Point }
+import ../rules/terrain { Terrain }
 import ../twin { Twin }
 
 with test_tabs

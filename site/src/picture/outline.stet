@@ -1,5 +1,8 @@
 // Traces smooth outlines around a set of cells.
+import browser
+import ../rules/glacier { Cell, Glacier }
 import ../rules/grid { CellId, Vector, cell_count, columns, rows, vector }
+import ./brush { polygons }
 
 pub const cell_pixels = F64(grid.cell_size / grid.grains_per_pixel)
 
@@ -9,6 +12,11 @@ const down = [-1, 0, 1, 0]
 
 // One side of a cell, with the inside behind it and the outside beyond.
 data Edge { column: Int, row: Int, side: Int }
+
+// The cells of one kind, as a path to fill or to stroke.
+pub fn shape_of(glacier: Glacier, is_inside: fn(Cell) -> Bool) -> Path2D {
+  polygons(outlines(glacier.cells.map(cell => is_inside(cell))))
+}
 
 // Returns a closed loop for each island and each hole. `inside` has an entry for every cell.
 pub fn outlines(inside: [Bool]) -> List<List<Vector>> {

@@ -3,7 +3,8 @@ import browser
 import ../rules/saga { Portrait }
 import ./brush { Pen, trace }
 import ./god_picture
-import ./ice { Layers }
+import ./ice
+import ./layers { Layers }
 
 pub const width = 360.0
 pub const height = 720.0
@@ -14,7 +15,7 @@ pub fn draw(pen: Pen, portrait: Portrait, layers: Layers) {
   pen.clip(arch)
   pen.translate(width / 2.0, 66)
   god_picture.stand_up(pen)
-  ice.draw_cave(pen, layers)
+  layers.draw(pen, :cave)
   if portrait.is_awake() {
     pen.save()
     god_picture.lay_down(pen)

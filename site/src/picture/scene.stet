@@ -1,17 +1,19 @@
 // Draws one frame of the game, from back to front.
 import browser
 import ../rules/saga { Saga, day_ticks, waking_ticks }
+import ../rules/terrain { Terrain }
 import ./camera { Camera }
 import ./tongue_picture
 import ./cold
 import ./cow
 import ./sky
 import ./flourishes
-import ./ice { Layers }
+import ./ice
+import ./layers { Layers }
 import ./brush { Pen }
 
 // `clock` is in seconds, and drives whatever moves just for show, unless that should keep still.
-pub fn draw(pen: Pen, saga: Saga, layers: Layers, clock: F64, is_still: Bool) {
+pub fn draw(pen: Pen, saga: Saga, terrain: Terrain, layers: Layers, clock: F64, is_still: Bool) {
   seconds = if is_still { 0.0 } else { clock }
   camera = Camera(F64(pen.canvas.width), F64(pen.canvas.height))
   pen.reset_transform()
@@ -19,16 +21,16 @@ pub fn draw(pen: Pen, saga: Saga, layers: Layers, clock: F64, is_still: Bool) {
   pen.translate(-camera.corner.x, -camera.corner.y)
 
   sky.draw(pen, camera, 1.0 - F64(saga.daylight_ticks_left()) / F64(day_ticks), seconds)
-  ice.draw_cave(pen, layers, has_sleeper: not saga.is_god_awake())
+  layers.draw(pen, if saga.is_god_awake() { :empty_cave } else { :cave })
   paling_stretches = tongue_picture.paling_stretches(saga.world)
   ice.draw(
     pen,
     saga.world.glacier,
     layers,
-    pockets: layers.cold_pockets,
+    pockets: terrain.cold_pockets,
     paling_stretches: paling_stretches,
   )
-  for pocket in layers.cold_pockets { cold.draw_snowflake(pen, pocket, seconds) }
+  for pocket in terrain.cold_pockets { cold.draw_snowflake(pen, pocket, seconds) }
   if not saga.is_god_awake() {
     flourishes.draw_snores(pen, seconds)
 
@@ -41,7 +43,7 @@ pub fn draw(pen: Pen, saga: Saga, layers: Layers, clock: F64, is_still: Bool) {
 
   flourishes.draw_chips(pen, saga.world, seconds)
   if saga.phase == :dawn and saga.day == 1 {
-    flourishes.draw_invitation(pen, layers.first_lick, seconds)
+    flourishes.draw_invitation(pen, terrain.first_lick(), seconds)
   }
 
   if saga.is_god_awake() {

@@ -17,6 +17,7 @@ pub data Circle { middle: Vector, radius: F64 }
 type Veins = winding(Noise) | drawn(List<List<Vector>>)
 
 pub type Terrain {
+  pub readonly number: GlacierNumber,
   pub readonly cold_pockets: List<Circle>,
   // Caves below the god, into which meltwater can be drained.
   pub readonly hollows: List<Circle>,
@@ -29,6 +30,7 @@ pub fn Terrain.new(number: GlacierNumber) -> Terrain {
   if number == 1 { return first_terrain() }
   plan = design(number)
   Terrain {
+    number,
     cold_pockets: circles(plan.cold_pockets),
     hollows: circles(plan.hollows),
     boulders: circles(plan.boulders),
@@ -51,6 +53,7 @@ const hollow_sites = [(240.0, 565.0), (440.0, 625.0), (640.0, 672.0)]
 fn first_terrain() -> Terrain {
   var rng = random.new(1)
   Terrain {
+    number: 1,
     cold_pockets: scatter(pocket_sites, 38.0, edit rng),
     hollows: scatter(hollow_sites, 8.0, edit rng),
     veins: :winding(Noise { grid_spacing: 400.0, seed: rng.next(), octaves: 2, gain: 0.2 }),
@@ -66,6 +69,12 @@ fn scatter(sites: [(F64, F64)], spread: F64, edit rng: random.Rng) -> List<Circl
   }
 
   scattered
+}
+
+// Where the first dawn says to press.
+pub fn Terrain.first_lick(self) -> Vector {
+  (x, y) = design(@number).first_lick
+  vector(F64(x), F64(y))
 }
 
 pub fn Terrain.world(self) -> World {
