@@ -123,6 +123,12 @@ dialog.pause, .account { display: flex; flex-wrap: wrap; gap: 0.9rem 0.5rem; }
 :is(dialog.pause, .account) > :not(button) { width: 100%; }
 :is(dialog.pause, .account) > .primary { position: sticky; bottom: 0; }
 
+/* On a phone the main button is a bar, and the words that scroll under it fade out. */
+@media (max-width: 600px), (max-height: 560px) {
+  :is(dialog.pause, .account) > .primary { width: 100%; box-shadow: 0 0.6rem 0.5rem 1rem #101230; }
+  :is(dialog.pause, .account) > .primary ~ button { position: relative; }
+}
+
 dialog.pause li + li { margin-top: 0.5em; }
 dialog.pause b { color: var(--gold); }
 
@@ -190,10 +196,6 @@ dialog.map { width: 58rem; max-width: 96vw; max-height: 96dvh; padding: clamp(0.
 @media (max-width: 600px), (max-height: 560px) {
   .place { grid-template: "picture name name" "picture times times" "picture stars state" / 6rem auto minmax(0, 1fr); }
   .place .stars { justify-self: start; }
-
-  /* The main button is a bar, and the words that scroll under it fade out. */
-  :is(dialog.pause, .account) > .primary { width: 100%; box-shadow: 0 0.6rem 0.5rem 1rem #101230; }
-  :is(dialog.pause, .account) > .primary ~ button { position: relative; }
 }
 
 /* A tall window has room for everything to stand clear of the picture. */
