@@ -10,6 +10,7 @@ import ./glacier_map { GlacierMap }
 import ./kept_game
 import ./pause { Pause }
 import ./preferences
+import ./present_glacier
 import ./progress
 import ./rules/glacier { Glacier }
 import ./rules/journey { Journey }
@@ -55,6 +56,8 @@ claim before game.enter(number) {
     and (Saga.is_mid_day returned false or dialog.confirm returned true)
 }
 
+claim never uses present_glacier.enter except [game.enter]
+
 // A record changes only by a win, in this tab or in one that has stored it.
 claim never uses Journey.add_win except [progress.note_evening, progress.with_stored]
 claim never uses progress.store_record except [progress.improve_record]
@@ -87,11 +90,11 @@ view Page() {
     <Stage/>
     if game.saga.phase == :dawn and game.saga.day == 1 {
       <p class="welcome">
-        <b>{words.title(game.glacier_number)}</b>" Par {words.par(game.glacier_number)}"
+        <b>{words.title(present_glacier.number)}</b>" Par {words.par(present_glacier.number)}"
       </p>
     }
     <p class="advice" role="status">
-      {words.advice(game.glacier_number, game.saga, game.advice.hint)}
+      {words.advice(present_glacier.number, game.saga, game.advice.hint)}
     </p>
     <footer>
       <Legend/>
@@ -105,7 +108,7 @@ view Page() {
     </footer>
     if game.is_paused { <Pause/> }
     if game.saga.phase == :night and game.saga.portraits.last() is some(latest) {
-      <Evening key={game.glacier_number} latest={latest}/>
+      <Evening key={present_glacier.number} latest={latest}/>
     }
     if glacier_map.is_showing { <GlacierMap/> }
     <dialog.ConfirmDialog/>

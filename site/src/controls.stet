@@ -70,6 +70,13 @@ pub action wait_out_double_click() {
   await sleep(500ms)
 }
 
+// For a new day or a new game. A key that was held before it may have been let go in a dialog,
+// where the game doesn't hear it.
+pub fn start_afresh() {
+  let_go()
+  wait_out_double_click()
+}
+
 pub fn let_go() {
   @press = none
   @held_keys.clear()

@@ -4,8 +4,11 @@ import widgets/dialog
 import ./game
 import ./gauges { Gauge, Tally }
 import ./glacier_map { MapButton }
+import ./graphics
 import ./keepsake { SaveButton }
+import ./leaving
 import ./picture/portrait_picture
+import ./present_glacier
 import ./progress
 import ./rules/god { Part }
 import ./rules/saga { Portrait, last_day }
@@ -24,7 +27,7 @@ pub view Evening(latest: Portrait) {
       }
     </div>
     <div class="account">
-      <small>{words.title(game.glacier_number)}</small>
+      <small>{words.title(present_glacier.number)}</small>
       <h2>{words.headline(latest)}</h2>
       if game.is_ending { <Ending/> } else { <p>{words.verdict(latest)}</p> }
       if game.earned is some(win) { <EarnedStars win={win}/> }
@@ -73,24 +76,24 @@ view LastChoices() {
 }
 
 view NextButton(...button) {
-  <button ... on.click={await game.start_next_glacier()}>"Next glacier"</button>
+  <button ... on.click={await leaving.start_next_glacier()}>"Next glacier"</button>
 }
 
 view RetryButton(...button) {
-  <button ... on.click={await game.ask_to_start_over()}>"Try this one again"</button>
+  <button ... on.click={await leaving.ask_to_start_over()}>"Try this one again"</button>
 }
 
 view Painting(portrait: Portrait) {
   <figure>
     <canvas
-      key={game.repaints}
+      key={graphics.repaints}
       width={portrait_picture.width}
       height={portrait_picture.height}
       role="img"
       aria-label="Búri after day {portrait.day}"
       on.mount={
         if element.get_context("2d") is some(pen) {
-          portrait_picture.draw(pen, portrait, game.layers)
+          portrait_picture.draw(pen, portrait, graphics.layers)
         }
       }
     ></canvas>

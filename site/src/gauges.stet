@@ -1,5 +1,6 @@
 // The figures and the key that surround the picture.
 import ./game
+import ./present_glacier
 import ./rules/flesh { blood_heat, degree, is_blue }
 import ./rules/saga { day_ticks, waking_percent }
 import ./rules/world { ticks_per_second }
@@ -38,7 +39,7 @@ pub view Tally() {
   <dl class="tally">
     <div><dt>"Time"</dt><dd>{words.time(game.saga.tenths())}</dd></div>
     <div><dt>"Freezes"</dt><dd>{words.freezes(game.saga.freezes)}</dd></div>
-    <div><dt>"Par"</dt><dd>{words.par(game.glacier_number)}</dd></div>
+    <div><dt>"Par"</dt><dd>{words.par(present_glacier.number)}</dd></div>
   </dl>
 }
 

@@ -2,9 +2,11 @@
 import browser
 import icons { Icon }
 import widgets/dialog
-import ./game
+import ./graphics
 import ./kept_game
+import ./leaving
 import ./picture/thumbnail
+import ./present_glacier
 import ./progress
 import ./rules/designs { GlacierNumber, design, last_glacier }
 import ./rules/terrain { Terrain }
@@ -20,8 +22,8 @@ pub view MapButton(...button) {
 action choose(number: GlacierNumber) {
   skip if running
 
-  await game.ask_to_enter(number)
-  if game.glacier_number == number { @is_showing = false }
+  await leaving.ask_to_enter(number)
+  if present_glacier.number == number { @is_showing = false }
 }
 
 pub view GlacierMap() {
@@ -39,7 +41,7 @@ pub view GlacierMap() {
 
 view Place(number: GlacierNumber) {
   live is_open = progress.journey.is_open(number)
-  live is_here = number == game.glacier_number
+  live is_here = number == present_glacier.number
   live record = progress.journey.record(number)
   var game_note = ""
 
@@ -60,7 +62,7 @@ view Place(number: GlacierNumber) {
     on.click={choose(number)}
   >
     <canvas
-      key={game.repaints}
+      key={graphics.repaints}
       width={thumbnail.width}
       height={thumbnail.height}
       aria-hidden="true"

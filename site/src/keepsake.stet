@@ -2,8 +2,10 @@
 import browser
 import icons { Icon }
 import ./game
+import ./graphics
 import ./picture/brush { Pen, fill, offscreen, shading, stroke }
 import ./picture/portrait_picture
+import ./present_glacier
 import ./rules/record { Record, Star }
 import ./rules/saga { Portrait }
 import ./words
@@ -18,7 +20,7 @@ pub view SaveButton() {
 }
 
 fn save() {
-  name = "buri-glacier-{game.glacier_number}.png"
+  name = "buri-glacier-{present_glacier.number}.png"
   png = await paint_card(game.saga.portraits).blob("image/png")
     else panic("the card couldn't be made into a picture")
   Files.download(File([png], name))
@@ -30,14 +32,14 @@ fn paint_card(portraits: [Portrait]) -> HTMLCanvasElement {
   pen = offscreen(width, height)
   pen.fill_style = shading(pen, 0.0, height, ["#1b1c48", "#0a0c22"])
   pen.fill_rect(0, 0, width, height)
-  write(pen, "The Cow Licks the Ice, glacier {game.glacier_number}", 26, width / 2.0, 60.0)
+  write(pen, "The Cow Licks the Ice, glacier {present_glacier.number}", 26, width / 2.0, 60.0)
   write(pen, words.headline(portraits[portraits.size - 1]), 60, width / 2.0, 130.0)
   for i, portrait in portraits {
     middle = width / 2.0 + spacing * (F64(i) - F64(portraits.size - 1) / 2.0)
     write(pen, words.caption(portrait), 34, middle, 945.0)
     pen.save()
     pen.translate(middle - portrait_picture.width / 2.0, 170)
-    portrait_picture.draw(pen, portrait, game.layers)
+    portrait_picture.draw(pen, portrait, graphics.layers)
     pen.restore()
   }
 

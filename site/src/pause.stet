@@ -2,6 +2,7 @@
 import widgets/dialog
 import ./game
 import ./glacier_map { MapButton }
+import ./leaving
 import ./rules/saga { waking_percent }
 
 pub view Pause() {
@@ -26,7 +27,7 @@ pub view Pause() {
       </li>
     </ul>
     <button class="primary" autofocus on.click={game.resume()}>"Keep licking"</button>
-    <button on.click={await game.ask_to_start_over()}>"Start over"</button>
+    <button on.click={await leaving.ask_to_start_over()}>"Start over"</button>
     <MapButton/>
   </dialog.Dialog>
 }

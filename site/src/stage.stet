@@ -2,7 +2,9 @@
 import browser
 import ./controls
 import ./game
+import ./graphics
 import ./picture/scene
+import ./present_glacier
 
 pub view Stage() {
   <canvas
@@ -30,7 +32,7 @@ fn animate(canvas: HTMLCanvasElement) {
     last_frame = now
     match_screen(canvas)
     is_still = Window.matches_media("(prefers-reduced-motion: reduce)")
-    scene.draw(pen, game.saga, game.terrain, game.layers, now / 1000.0, is_still)
+    scene.draw(pen, game.saga, present_glacier.terrain, graphics.layers, now / 1000.0, is_still)
   }
 }
 

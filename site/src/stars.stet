@@ -1,6 +1,7 @@
 // How the stars are shown.
 import icons { Icon }
 import ./game
+import ./present_glacier
 import ./rules/record { Record, Star }
 import ./words
 
@@ -9,7 +10,7 @@ pub view EarnedStars(win: Record) {
     for star in Star.all {
       <li class.missed={not win.has(star)}>
         <StarIcon is_lit={win.has(star)}/>
-        {words.reason(star, win, game.glacier_number, game.saga.freezes)}
+        {words.reason(star, win, present_glacier.number, game.saga.freezes)}
       </li>
     }
   </ul>
