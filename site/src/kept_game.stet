@@ -3,17 +3,15 @@
 import json
 import ./rules/designs { GlacierNumber }
 import ./rules/glacier { Glacier }
+import ./rules/late_write { LateWrite }
 import ./rules/saga { Saga }
 import ./rules/snapshot { Snapshot }
 
 // For each glacier, the latest evening that this tab has stored or found stored.
 var own = Map<GlacierNumber, Snapshot>()
 
-// An evening that the browser refused, and what it would have replaced.
-data Refusal { evening: Snapshot, replaces: Snapshot? }
-
-// Those stay here, so that leaving by the map doesn't lose them.
-var refused = Map<GlacierNumber, Refusal>()
+// Evenings that the browser refused stay here, so that leaving by the map doesn't lose them.
+var refused = Map<GlacierNumber, LateWrite<Snapshot>>()
 
 // The page used to keep its one game under "game", and only one on the first glacier can go on.
 fn storage_key(number: GlacierNumber) -> Text {
@@ -26,27 +24,34 @@ fn stored(number: GlacierNumber) -> Snapshot? {
 }
 
 pub fn open(number: GlacierNumber, untouched: Glacier) -> Saga? {
-  if @refused.get(number) is some(refusal) { return refusal.evening.open(untouched) }
+  if @refused.get(number) is some(late) { return late.value.open(untouched) }
   (try stored(number)).open(untouched)
 }
 
-// An evening that has just been opened is there already.
+// This is called each time that an evening is shown, whether it's new or only seen again.
 pub fn keep(number: GlacierNumber, saga: Saga) {
   evening = Snapshot(number, saga)
   found = stored(number)
-  if found != evening and is_overtaken(number, evening, found) { return }
-  if found == evening or Storage.set(:local, storage_key(number), json.encode(evening)) {
-    @own[number] = evening
-    _ = @refused.swap_remove(number)
+
+  // One that has just been opened is there already.
+  if found == evening { return note_stored(number, evening) }
+
+  // One that was refused earlier mustn't undo what another tab has stored or dropped since.
+  if @refused.get(number) is some(late) and late.value == evening and late.is_overtaken(found) {
+    return
+  }
+
+  // Any other is the latest. If there's no room for it, it's tried again when it's next seen.
+  if Storage.set(:local, storage_key(number), json.encode(evening)) {
+    note_stored(number, evening)
   } else {
-    @refused[number] = Refusal { evening, replaces: found }
+    @refused[number] = LateWrite { value: evening, replaces: found }
   }
 }
 
-// Whether this is a refused evening that's only being seen again, and another tab has stored or
-// dropped one since it was reached.
-fn is_overtaken(number: GlacierNumber, evening: Snapshot, found: Snapshot?) -> Bool {
-  @refused.get(number) is some(refusal) and refusal.evening == evening and refusal.replaces != found
+fn note_stored(number: GlacierNumber, take evening: Snapshot) {
+  @own[number] = evening
+  _ = @refused.swap_remove(number)
 }
 
 pub fn drop(number: GlacierNumber) {

@@ -5,6 +5,7 @@ import storage
 import ./preferences
 import ./rules/designs { GlacierNumber, last_glacier }
 import ./rules/journey { Journey }
+import ./rules/late_write { LateWrite }
 import ./rules/record { Record, best_of, earned, is_no_worse }
 import ./rules/saga { Saga }
 
@@ -18,9 +19,8 @@ fn open_key(number: GlacierNumber) -> Text { "journey/open/{number}" }
 
 pub var journey = with_stored(Journey())
 
-// An entry that hasn't been stored yet, and what it would replace.
-data Entry { number: GlacierNumber, replaces: Text? }
-var unsaved_entry: Entry? = none
+// The glacier last entered, until that's stored.
+var unsaved_entry: LateWrite<Text>? = none
 
 live other_tabs = storage.watch("journey/", on.outside_change: @journey = with_stored(@journey))
 
@@ -55,7 +55,7 @@ fn stored_entry() -> GlacierNumber? {
 }
 
 pub fn note_entry(number: GlacierNumber) {
-  @unsaved_entry = Entry { number, replaces: Storage.get(:local, entered_key) }
+  @unsaved_entry = LateWrite { value: "{number}", replaces: Storage.get(:local, entered_key) }
   save()
 }
 
@@ -75,10 +75,9 @@ pub fn save() {
   }
 
   entry = @unsaved_entry else return
-
-  // Another tab may have entered a glacier since.
-  is_overtaken = Storage.get(:local, entered_key) != entry.replaces
-  if is_overtaken or store(entered_key, "{entry.number}") { @unsaved_entry = none }
+  if entry.is_overtaken(Storage.get(:local, entered_key)) or store(entered_key, entry.value) {
+    @unsaved_entry = none
+  }
 }
 
 // This tab may not have heard of another's win yet.
