@@ -4,6 +4,7 @@ import json
 import ./rules/designs { GlacierNumber }
 import ./rules/glacier { Glacier }
 import ./rules/late_write { LateWrite }
+import ./rules/old_page
 import ./rules/saga { Saga }
 import ./rules/snapshot { Snapshot }
 
@@ -13,9 +14,8 @@ var own = Map<GlacierNumber, Snapshot>()
 // Evenings that the browser refused stay here, so that leaving by the map doesn't lose them.
 var refused = Map<GlacierNumber, LateWrite<Snapshot>>()
 
-// The page used to keep its one game under "game", and only one on the first glacier can go on.
 fn storage_key(number: GlacierNumber) -> Text {
-  if number == 1 { "game" } else { "game/{number}" }
+  if number == 1 { old_page.game_key } else { "game/{number}" }
 }
 
 fn stored(number: GlacierNumber) -> Snapshot? {

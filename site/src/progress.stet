@@ -24,7 +24,8 @@ var unsaved_entry: LateWrite<Text>? = none
 
 live other_tabs = storage.watch("journey/", on.outside_change: @journey = with_stored(@journey))
 
-// What the old page had reached stays open from now on, whatever becomes of its preferences.
+// What the old page had reached stays open from now on, whatever becomes of its preferences. See
+// rules/old_page.stet.
 task save_on_opening { save() }
 
 fn with_stored(take known: Journey) -> Journey {

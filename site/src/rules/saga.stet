@@ -19,8 +19,7 @@ pub const waking_percent = 90
 
 pub type Day = Int where 1 <= it <= last_day
 
-// How often the tongue has frozen fast. It's none in a game that was kept before these were
-// counted.
+// How often the tongue has frozen fast. It's none in a game from the old page (old_page.stet).
 pub type Freezes = Size?
 
 // Dawn waits for the first lick, and night waits while the portrait is looked at.

@@ -4,6 +4,7 @@ import json { Json }
 import ./designs { GlacierNumber }
 import ./glacier { Cell, Glacier, Units, capacity }
 import ./grid { cell_count, columns }
+import ./old_page { SnapshotV1 }
 import ./record
 import ./saga { Day, Freezes, Portrait, Saga }
 import ./terrain { mouth }
@@ -44,30 +45,8 @@ pub Snapshot is Json {
   is_saved = true
   version = 2
 
-  fn upgrade(take old: SnapshotV1) -> Snapshot {
-    Snapshot {
-      glacier_number: old.glacier_number,
-      ticks: old.ticks,
-      cells: old.cells.map(pack),
-      portraits: old.portraits.map(it => KeptPortrait {
-        percent: it.percent,
-        cells: it.cells.map(pack),
-      }),
-      freezes: none,
-    }
-  }
+  fn upgrade(take old: SnapshotV1) -> Snapshot { old_page.upgraded(old) }
 }
-
-// What the page kept when it had 9,999 glaciers.
-data SnapshotV1 {
-  glacier_number: Int,
-  ticks: Size,
-  cells: List<Contents>,
-  portraits: List<KeptPortraitV1>,
-}
-
-data KeptPortraitV1 { percent: Int, cells: List<Contents> }
-pub SnapshotV1 is Json
 
 pub fn Snapshot.new(glacier_number: GlacierNumber, saga: Saga) -> Snapshot {
   require saga.phase == :night
